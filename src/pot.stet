@@ -1,0 +1,165 @@
+// The rules of the pot: what a cook may do, what that does to the dumplings, and what it earns.
+// Both cooks have the same moves, so a Pot doesn't know whose turn it is.
+
+pub const max_dumplings = 26  // Each is named by a letter.
+pub const ladle_size = 3
+pub const full_jug = 3
+pub const last_dumpling_bonus = 2
+
+pub type Spot = Int where 0 <= it < max_dumplings
+pub type Cups = Int where 0 <= it <= full_jug
+pub type Points = Int where 1 <= it <= 5
+
+// A deal needs less than a turn for each dumpling, and each cup of water can add one.
+const max_turns = max_dumplings + full_jug
+pub type Turns = Int where 1 <= it <= max_turns
+
+// The richer the filling, the sooner it bursts.
+pub table Filling | points: Points | floats_for: Turns {
+  cabbage         | 1              | 4
+  pork            | 2              | 3
+  shrimp          | 3              | 2
+  soup            | 5              | 2
+}
+
+pub type State = submerged(rises_in: Turns) | floating(bursts_in: Turns) | served | burst
+pub data Dumpling { filling: Filling, state: State }
+
+// The spots from `first` to `last`, including both.
+pub data Run { first: Spot, last: Spot }
+pub type Move = scoop(Run) | water
+
+// A dumpling keeps its spot in the row for the whole game, even once it's served or burst.
+pub type Pot { pub readonly dumplings: List<Dumpling>, pub readonly cups: Cups }
+  claim @dumplings.size <= max_dumplings
+  claim every dumpling in @dumplings { dumpling.has_room_to_sink(@cups) }
+
+  // While anything is left, something floats, so a cook always has a scoop to make.
+  claim @dumplings.any(d => d.is_floating()) or @dumplings.all(d => not d.is_in_pot())
+
+pub fn Dumpling.is_floating(self) -> Bool { @state is :floating(_) }
+pub fn Dumpling.is_in_pot(self) -> Bool { @state is :submerged(_) | :floating(_) }
+
+pub fn Dumpling.has_room_to_sink(self, cups: Cups) -> Bool {
+  if @state is :submerged(turns) { turns + cups <= max_turns } else { true }
+}
+
+// Returns the dumpling after some turns of boiling. One that surfaces starts its whole time afloat.
+fn Dumpling.boiled(self, turns: Turns) -> Dumpling {
+  state: State = match @state {
+    :submerged(left) if left > turns => :submerged(left - turns)
+    :submerged(_) => :floating(@filling.floats_for)
+    :floating(left) if left > turns => :floating(left - turns)
+    :floating(_) | :burst => :burst
+    :served => :served
+  }
+
+  Dumpling { ..self, state }
+}
+
+fn Dumpling.cooled(self) -> Dumpling {
+  require @has_room_to_sink(1)
+
+  if @state is :submerged(turns) { Dumpling { ..self, state: :submerged(turns + 1) } } else { self }
+}
+
+fn Dumpling.after_scoop(self, spot: Int, run: Run) -> Dumpling {
+  if run.has(spot) { return Dumpling { ..self, state: :served } }
+  if run.is_beside(spot) and @state is :submerged(turns) { return @boiled(turns) }
+  @boiled(1)
+}
+
+pub fn Run.has(self, spot: Int) -> Bool { @first <= spot <= @last }
+pub fn Run.is_beside(self, spot: Int) -> Bool { spot == @first - 1 or spot == @last + 1 }
+
+// If nothing floats, the pot boils on until something does.
+pub fn Pot.new(take dumplings: List<Dumpling>, cups: Cups) -> Pot {
+  require dumplings.size <= max_dumplings
+  require dumplings.all(dumpling => dumpling.has_room_to_sink(cups))
+
+  if dumplings.any(dumpling => dumpling.is_floating()) { return Pot { dumplings, cups } }
+  wait = next_rise(dumplings)
+  Pot { dumplings: dumplings.map(dumpling => dumpling.boiled(wait)), cups }
+}
+
+fn next_rise(dumplings: [Dumpling]) -> Turns {
+  var soonest: Turns = max_turns
+  for dumpling in dumplings {
+    if dumpling.state is :submerged(turns) { soonest = min(soonest, turns) }
+  }
+
+  soonest
+}
+
+pub fn Pot.left(self) -> Size { @dumplings.count(dumpling => dumpling.is_in_pot()) }
+pub fn Pot.is_empty(self) -> Bool { @left() == 0 }
+
+// The most turns that the game can still last.
+pub fn Pot.turns_left(self) -> Int { @left() + @cups }
+
+pub fn Pot.floats_at(self, spot: Int) -> Bool {
+  0 <= spot < @dumplings.size and @dumplings[spot].is_floating()
+}
+
+pub fn Pot.allows(self, move: Move) -> Bool {
+  match move {
+    :scoop(run) => run.first <= run.last < run.first + ladle_size
+      and every spot in run.first..=run.last { @floats_at(spot) }
+    :water => @cups > 0 and not @is_empty()
+  }
+}
+
+pub fn Pot.moves(self) -> List<Move> {
+  claim every move: Move { result.has(move) == @allows(move) }
+  claim result.is_empty() == @is_empty()
+
+  var moves = List<Move>()
+  for first in 0..@dumplings.size {
+    invariant every move: Move {
+      moves.has(move) == (move is :scoop(run) and run.first < first and @allows(move))
+    }
+
+    for last in first..first + ladle_size {
+      invariant every spot in first..last { @floats_at(spot) }
+      invariant every move: Move {
+        moves.has(move)
+          == (move is :scoop(run)
+            and @allows(move)
+            and (run.first < first or (run.first == first and run.last < last)))
+      }
+
+      if not @floats_at(last) { break }
+      moves.push(:scoop(Run { first, last }))
+    }
+  }
+
+  prove every spot in 0..@dumplings.size {
+    if @floats_at(spot) { moves.has(:scoop(Run { first: spot, last: spot })) }
+  }
+
+  prove moves.is_empty() or @allows(moves[0])
+  if @allows(:water) { moves.push(:water) }
+  moves
+}
+
+pub fn Pot.after(self, move: Move) -> Pot {
+  require @allows(move)
+
+  // No dumpling appears, disappears or changes its filling, and none comes back.
+  claim result.dumplings.size == @dumplings.size
+  claim every spot, dumpling in @dumplings {
+    result.dumplings[spot].filling == dumpling.filling
+      and (dumpling.is_in_pot() or result.dumplings[spot] == dumpling)
+  }
+
+  // Every move uses up a dumpling or a cup, so every game ends.
+  claim result.left() <= @left(), result.turns_left() < @turns_left()
+
+  match move {
+    :scoop(run) => Pot.new(
+      List.filled_by(@dumplings.size, spot => @dumplings[spot].after_scoop(spot, run)),
+      @cups,
+    )
+    :water => Pot { dumplings: @dumplings.map(dumpling => dumpling.cooled()), cups: @cups - 1 }
+  }
+}
