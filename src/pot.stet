@@ -163,3 +163,37 @@ pub fn Pot.after(self, move: Move) -> Pot {
     :water => Pot { dumplings: @dumplings.map(dumpling => dumpling.cooled()), cups: @cups - 1 }
   }
 }
+
+fn Dumpling.worth(self) -> Int {
+  match @state {
+    :served => @filling.points
+    :burst => -@filling.points
+    :submerged(_) | :floating(_) => 0
+  }
+}
+
+// What the two cooks have scored between them, on the way to this pot.
+pub fn Pot.tally(self) -> Int {
+  claim -130 <= result <= 132
+
+  @dumplings.sum(dumpling => dumpling.worth()) + if @is_empty() { last_dumpling_bonus } else { 0 }
+}
+
+// What the move adds to the score of the cook who makes it.
+pub fn Pot.gain(self, move: Move) -> Int {
+  require @allows(move)
+  claim if move is :water { result == 0 }
+  claim if move is :scoop(run) {
+    result
+      == range_list(0, @dumplings.size).sum(spot => due(@dumplings[spot], run.has(spot)))
+        + if @after(move).is_empty() { last_dumpling_bonus } else { 0 }
+  }
+
+  @after(move).tally() - @tally()
+}
+
+// A cook scores a dumpling that they scoop, and pays for one that they leave on its last turn.
+spec fn due(dumpling: Dumpling, is_scooped: Bool) -> Int {
+  if is_scooped { return dumpling.filling.points }
+  if dumpling.state is :floating(1) { -dumpling.filling.points } else { 0 }
+}

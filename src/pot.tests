@@ -80,3 +80,16 @@ test "the pot agrees with a timetable" (layout: Layout, cups: Cups, choices: [u8
 
   expect pot.is_empty()
 }
+
+test "a cook scores the scoop, and pays for what bursts right after it" {
+  pot = sketch("2^1 3^2 1. 5^1 1^4 3*", cups: 1)
+  expect pot.gain(scoop(0, 1)) == 2 + 3 - 5
+  expect pot.gain(scoop(4, 4)) == 1 - 2 - 5
+  expect pot.gain(:water) == 0
+}
+
+test "the scoop that ends the game earns the bonus, even if the rest burst" {
+  expect sketch("1^1 2.").gain(scoop(0, 0)) == 1 + 2
+  expect sketch("1^1 5^1").gain(scoop(0, 0)) == 1 - 5 + 2
+  expect sketch("1^1 5_3").gain(scoop(0, 0)) == 1
+}
