@@ -41,7 +41,7 @@ pub fn Game.score(self, cook: Cook) -> Int {
 pub fn Game.lead(self, cook: Cook) -> Int { @score(cook) - @score(cook.other()) }
 
 pub fn Game.play(edit self, move: Move) {
-  require @pot.allows(move)
+  proved require @pot.allows(move)
   claim @pot == (old @pot).after(move), @deal == old @deal
   claim @to_move == (old @to_move).other(), @history.size == old @history.size + 1
 

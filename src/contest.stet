@@ -1,0 +1,69 @@
+// A game with its players: two people, or one and the computer, which keeps its word.
+import ./computer { is_small }
+import ./game { Cook, Game }
+import ./pot { Move, Pot }
+import ./solver { Choice, Solver, best_margin, no_move_beats_the_best }
+
+pub type Contest {
+  pub readonly game: Game,
+  pub readonly computer_cook: Cook?,
+  pub readonly guarantee: Int?,  // The margin that the computer last announced.
+  solver: Solver,
+}
+  // The computer finishes at least as far ahead as it announced.
+  claim if @guarantee is some(margin) and @game.is_over() {
+    @computer_cook is some(cook) and @game.score(cook) - @game.score(cook.other()) >= margin
+  }
+
+  // Until then, best play would still get it there.
+  claim if @guarantee is some(margin) {
+    is_small(@game.pot) and @computer_cook is some(cook) and final_lead(@game, cook) >= margin
+  }
+
+// The cook's lead at the end, if both cooks play their best from here on.
+pub spec fn final_lead(game: Game, cook: Cook) -> Int {
+  to_come = best_margin(game.pot)
+  game.score(cook)
+    - game.score(cook.other())
+    + if game.to_move == cook { to_come } else { -to_come }
+}
+
+pub fn Contest.new(deal: Pot, computer_cook: Cook?) -> Contest {
+  Contest { game: Game.new(deal), computer_cook, guarantee: none, solver: Solver.new() }
+}
+
+pub fn Contest.is_computers_turn(self) -> Bool { @computer_cook == @game.to_move }
+
+pub fn Contest.play_person(edit self, move: Move) {
+  proved require not @is_computers_turn(), @game.pot.allows(move)
+  claim @game.pot == (old @game.pot).after(move)
+  claim @guarantee == old @guarantee, @computer_cook == old @computer_cook
+
+  proof no_move_beats_the_best(@game.pot, move)
+  @game.play(move)
+}
+
+// Returns a margin to announce, if the computer is now sure of more than it has announced so far.
+pub fn Contest.play_computer(edit self) -> Int? {
+  require @is_computers_turn(), not @game.is_over()
+  claim @computer_cook == old @computer_cook
+
+  // What's announced is what's guaranteed, and no guarantee is ever lowered or withdrawn.
+  claim @guarantee == if result is none { old @guarantee } else { result }
+  claim if result is some(margin) { margin > (old @guarantee else 0) }
+
+  // In a small pot, the computer gives nothing away, and announces any win that it's sure of.
+  spec cook = old @game.to_move
+  claim if is_small(old @game.pot) {
+    final_lead(@game, cook) == final_lead(old @game, cook)
+      and final_lead(@game, cook) <= max(@guarantee else 0, 0)
+  }
+
+  is_solved = is_small(@game.pot)
+  choice = computer.best_move(edit @solver, @game.pot)
+  margin = @game.lead(@game.to_move) + choice.margin
+  @game.play(choice.move)
+  if not is_solved or margin <= (@guarantee else 0) { return none }
+  @guarantee = margin
+  margin
+}

@@ -1,0 +1,57 @@
+import ./pot { Cups }
+import ./sketch { Layout, laid_out, scoop, sketch }
+
+test "the computer announces a win once, and again when it can win by more" {
+  var start = Contest.new(sketch("5^1 1. 3^3 1. 1^9 1. 1^9 1. 1^9"), Cook.first)
+  expect start.play_computer() == 5
+
+  var careful = copy start
+  careful.play_person(scoop(2, 2))
+  expect careful.play_computer() is none
+  expect careful.guarantee == 5
+
+  var careless = copy start
+  careless.play_person(scoop(4, 4))
+  expect careless.play_computer() == 9
+}
+
+// Tries every line of play that the person has, and returns the computer's worst finish.
+fn worst_finish(contest: Contest, cook: Cook) -> Int {
+  if contest.game.is_over() {
+    if contest.guarantee is some(margin) { expect contest.game.lead(cook) >= margin }
+    return contest.game.lead(cook)
+  }
+
+  if contest.is_computers_turn() {
+    var next = copy contest
+    announced = next.play_computer()
+    worst = worst_finish(next, cook)
+    if announced is some(margin) { expect worst == margin }
+    return worst
+  }
+
+  finishes = contest.game.pot.moves().map(move => {
+    var next = copy contest
+    next.play_person(move)
+    worst_finish(next, cook)
+  })
+
+  finishes.min() else panic("a game that isn't over has a move")
+}
+
+test "an announced margin is just what the best defense concedes" (
+  layout: Layout,
+  cups: Cups,
+  cook: Cook,
+) {
+  _ = worst_finish(Contest.new(laid_out(layout, cups), cook), cook)
+}
+
+test "nothing is guaranteed while the pot is large, however far ahead the computer is" {
+  var contest = Contest.new(sketch("5^2 5^2 5^2 " + "1. 1_9 ".repeat(10)), Cook.first)
+  expect contest.play_computer() is none
+  expect contest.game.lead(:first) == 15
+
+  contest.play_person(contest.game.pot.moves()[0])
+  expect contest.play_computer() is not none
+}
