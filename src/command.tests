@@ -1,0 +1,41 @@
+import ./pot { Cups }
+import ./sketch { Layout, laid_out, scoop, sketch }
+
+fn sample() -> Pot { sketch("1^1 1^1 1^1 1^1 1_1 1^1 1.") }
+
+test "a run can be written in several ways" {
+  line = each("b-d", "d-b", "bcd", "dcb", "b c d", " B - D ", "scoop b-d")
+  expect parse(line, sample()) == :play(scoop(1, 3))
+}
+
+test "commands are whole words, and single letters are dumplings" {
+  wide = sketch("1^1 ".repeat(26), cups: 1)
+  expect parse("Water", wide) == :play(:water)
+  expect parse("w", wide) == :play(scoop(22, 22))
+  expect parse("quit", wide) == :quit
+  expect parse("q", wide) == :play(scoop(16, 16))
+  expect parse("?", wide) == :help
+}
+
+test "an illegal move is refused with its reason" {
+  expect parse("water", sample()) fails :no_water
+  expect parse("a-d", sample()) fails :too_many
+  expect parse("d-f", sample()) fails :not_floating(4)
+  expect parse("g", sample()) fails :not_floating(6)
+  expect parse("h", sample()) fails :no_such_spot(7)
+}
+
+test "anything else isn't understood" {
+  line = each("", "ac", "a c", "aa", "a-", "-", "1", "a-\{", "`", "é", "scoop", "a-b-c", "\0\0")
+  expect parse(line, sample()) fails :not_understood
+}
+
+test "every legal move can be typed" (layout: Layout, cups: Cups) {
+  pot = laid_out(layout, cups)
+  for move in pot.moves() { expect parse(notation(move), pot) == :play(move) }
+}
+
+test "no line panics, or makes an illegal move" (line: Text) {
+  command = parse(line, sample()) catch _ { Command.help }
+  expect if command is :play(move) { sample().allows(move) } else { true }
+}
