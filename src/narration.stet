@@ -1,0 +1,89 @@
+// Puts the game into words. What cooks do is in the past tense, which suits every name.
+import ./command { notation }
+import ./game { Cook, Game, Turn }
+import ./picture { letter }
+import ./pot { Dumpling, Filling, Move, ladle_size, last_dumpling_bonus }
+
+pub data Names { computer_cook: Cook? }
+
+// The name as it's written in the middle of a sentence.
+pub fn Names.of(self, cook: Cook) -> Text {
+  some(computer_cook) = @computer_cook else return if cook is :first { "Cook 1" } else { "Cook 2" }
+  if cook == computer_cook { "the computer" } else { "you" }
+}
+
+pub fn Names.capitalized(self, cook: Cook) -> Text {
+  name = @of(cook)
+  "{name[..1].upper_ascii()}{name[1..]}"
+}
+
+pub fn rules() -> Text {
+  menu = Filling.all.map(filling => {
+    "  ({filling.points}) {filling.name.pad_end(8)}floats for {filling.floats_for} turns"
+  })
+
+  """
+    Take turns with the ladle. The higher score wins. On your turn, type one of:
+      c, c-e   Scoop 1 to {ladle_size} neighboring floaters, and score their points. The
+               dumplings on each side of the scoop are stirred straight to the top.
+               Then the pot boils for a turn, and you pay for any that burst.
+      water    Pour a cup from the shared jug. Nothing bursts or rises, and the
+               submerged dumplings sink a turn further.
+      help, quit
+    A floater marked !1! bursts after the next scoop, unless it's in the ladle.
+    The scoop that ends the game has the last good dumpling, worth {last_dumpling_bonus} more.
+    {menu.join("\n")}
+    """
+}
+
+pub fn scores(game: Game, names: Names) -> Text {
+  "Score: {Cook.all.map(cook => "{names.of(cook)} {game.score(cook)}").join(", ")}"
+}
+
+pub fn prompt(game: Game, names: Names) -> Text {
+  if names.computer_cook is none { "{names.of(game.to_move)}, your move?" } else { "Your move?" }
+}
+
+pub fn action(move: Move) -> Text {
+  if move is :water { "poured cold water" } else { "scooped {notation(move)}" }
+}
+
+// What a turn did, with a line for each thing that happened.
+pub fn account(turn: Turn, names: Names) -> Text {
+  proved require turn.pot.allows(turn.move)
+
+  deed = "{names.capitalized(turn.cook)} {action(turn.move)}"
+  :scoop(run) = turn.move else return "{deed}. The pot settles, and the submerged sink."
+
+  before = turn.pot.dumplings
+  after = turn.pot.after(turn.move)
+  var lines: List<Text> = ["{deed} for {points(before[run.first..=run.last].sum(d => worth(d)))}."]
+  for spot, was in before {
+    now = after.dumplings[spot]
+    named = "{was.filling.name} dumpling at {letter(spot)}"
+    if was.is_floating() and now.state is :burst {
+      lines.push("  Pop! The {named} burst, and cost {names.of(turn.cook)} {points(worth(was))}.")
+    } else if run.is_beside(spot) and was.state is :submerged(_) {
+      lines.push("  The ladle stirred up the {named}.")
+    }
+  }
+
+  if after.is_empty() {
+    lines.push("  That was the last good dumpling, worth {last_dumpling_bonus} more.")
+  }
+
+  lines.join("\n")
+}
+
+fn worth(dumpling: Dumpling) -> Int { dumpling.filling.points }
+fn points(count: Int) -> Text { count.with_noun("point", "points") }
+
+pub fn announcement(margin: Int) -> Text {
+  "The computer announces: \"I will finish at least {points(margin)} ahead.\""
+}
+
+pub fn outcome(game: Game, names: Names) -> Text {
+  if game.lead(:first) == 0 { return "It's a tie, at {game.score(:first)} each." }
+  winner: Cook = if game.lead(:first) > 0 { :first } else { :second }
+  "{names.capitalized(winner)} won, {game.score(winner)} to {game.score(winner.other())}."
+}
