@@ -1,5 +1,7 @@
 // Puts the game into words. What cooks do is in the past tense, which suits every name.
 import ./command { notation }
+import ./computer { is_small, max_small_pot }
+import ./deal { Deal }
 import ./game { Cook, Game, Turn }
 import ./picture { letter }
 import ./pot { Dumpling, Filling, Move, ladle_size, last_dumpling_bonus }
@@ -31,9 +33,21 @@ pub fn rules() -> Text {
                submerged dumplings sink a turn further.
       help, quit
     A floater marked !1! bursts after the next scoop, unless it's in the ladle.
+    If nothing floats, the pot boils on until something does.
     The scoop that ends the game has the last good dumpling, worth {last_dumpling_bonus} more.
     {menu.join("\n")}
     """
+}
+
+// What the computer knows about the deal.
+pub fn forecast(deal: Deal, names: Names) -> Text {
+  if not is_small(deal.pot) {
+    return "This pot is too large to solve until only {max_small_pot} dumplings are left."
+  }
+
+  if deal.margin == 0 { return "This pot is solved: perfect play ends in a tie." }
+  favorite: Cook = if deal.margin > 0 { :first } else { :second }
+  "This pot is solved: with perfect play, {names.of(favorite)} would win by {deal.margin.abs()}."
 }
 
 pub fn scores(game: Game, names: Names) -> Text {
