@@ -1,0 +1,59 @@
+// Looks back over a finished game for the move that decided it.
+import ./computer { is_small }
+import ./game { Game, Turn }
+import ./pot { Move }
+import ./solver { Solver }
+
+// Each margin is the final lead of the cook who moved, if both play their best afterward.
+pub type Reason =
+  | slip(margin: Int, better: Move, better_margin: Int)  // The move gave away a win or a tie.
+  | narrow_path(good_moves: Int, all_moves: Int)  // It kept a result that others would have lost.
+
+pub data Decider { number: Int, turn: Turn, reason: Reason }
+
+// In a large pot, the margins come from looking ahead.
+pub fn Decider.is_estimate(self) -> Bool { not is_small(@turn.pot) }
+
+// The last slip decided the game, since the result never changed again. If nobody slipped, it was
+// the move that was hardest to find. Returns none if no turn had a choice that mattered.
+pub fn deciding_move(game: Game) -> Decider? {
+  require game.is_over()
+
+  var solver = Solver.new(), hardest: Decider? = none
+  for at, turn in reverse game.history {
+    reason = significance(edit solver, turn, game.lead(turn.cook).sign()) else continue
+    decider = Decider { number: at + 1, turn, reason }
+    if reason is :slip(_, _, _) { return decider }
+    if hardest is some(rival) and not decider.is_harder_than(rival) { continue }
+    hardest = decider
+  }
+
+  hardest
+}
+
+// `ending` is 1 if the cook went on to win, 0 if they tied and -1 if they lost.
+fn significance(edit solver: Solver, turn: Turn, ending: Int) -> Reason? {
+  proved require turn.pot.allows(turn.move)
+
+  margin = turn.lead + computer.rate(edit solver, turn.pot, turn.move).margin
+  if margin.sign() != ending { return none }
+
+  choices = turn.pot.moves().map(move => computer.rate(edit solver, turn.pot, move))
+  best = choices.max_by(choice => choice.margin) else panic("the move that was played is a choice")
+  best_margin = turn.lead + best.margin
+  if best_margin.sign() > ending { return :slip(margin, best.move, best_margin) }
+
+  good_moves = choices.count(choice => (turn.lead + choice.margin).sign() == ending)
+  if good_moves < choices.size { :narrow_path(good_moves, choices.size) } else { none }
+}
+
+// A move is harder to find if a smaller share of the moves would do. What's certain comes before
+// any estimate.
+fn Decider.is_harder_than(self, other: Decider) -> Bool {
+  (:narrow_path(good, all), :narrow_path(other_good, other_all)) = (@reason, other.reason) else {
+    panic("only narrow paths are compared")
+  }
+
+  if @is_estimate() != other.is_estimate() { return other.is_estimate() }
+  good * other_all < other_good * all
+}

@@ -1,0 +1,69 @@
+import ./pot { Cups, Pot }
+import ./sketch { Layout, laid_out, pick, scoop, sketch }
+
+fn played(pot: Pot, moves: [Move]) -> Game {
+  var game = Game.new(pot)
+  for move in moves { game.play(move) }
+  game
+}
+
+fn verdict(pot: Pot, moves: [Move]) -> (Int, Reason)? {
+  deciding_move(played(pot, moves)).map(decider => (decider.number, decider.reason))
+}
+
+test "a slip that's never undone decided the game" {
+  expect verdict(sketch("5^2", cups: 1), [:water, scoop(0, 0)])
+    == (1, Reason.slip(-7, scoop(0, 0), 7))
+}
+
+test "of two slips, the later one decided the game" {
+  expect verdict(sketch("5^2", cups: 2), [:water, :water, scoop(0, 0)])
+    == (2, Reason.slip(-7, scoop(0, 0), 7))
+}
+
+test "if nobody slipped, the winner's hardest move decided it" {
+  expect verdict(sketch("5_9 2^3 1. 1^4"), [scoop(3, 3), scoop(1, 1), scoop(0, 0)])
+    == (1, Reason.narrow_path(1, 2))
+}
+
+test "a game with no choice that mattered has no deciding move" {
+  expect verdict(sketch("1^1 5_3"), [scoop(0, 0), scoop(1, 1)]) is none
+}
+
+test "a slip in a large pot is an estimate" {
+  var game = played(sketch("5^2 5^2 5^2 " + "1. 1_9 ".repeat(10), cups: 1), [:water, scoop(0, 2)])
+  while not game.is_over() { game.play(game.pot.moves()[0]) }
+  decider = deciding_move(game) else panic("no deciding move")
+  expect decider.number == 1 and decider.is_estimate()
+  expect decider.reason is :slip(_, better, _) and better == scoop(0, 2)
+}
+
+fn slow_margin(pot: Pot) -> Int {
+  pot.moves().map(move => pot.gain(move) - slow_margin(pot.after(move))).max() else 0
+}
+
+// Who wins from here with perfect play: 1 for the first cook, -1 for the second, or 0.
+fn favorite(game: Game) -> Int {
+  to_come = slow_margin(game.pot)
+  (game.lead(:first) + if game.to_move is :first { to_come } else { -to_come }).sign()
+}
+
+type ShortLayout = Layout where it.size <= 5
+
+test "the slip that's named is the last move that changed the favorite" (
+  layout: ShortLayout,
+  cups: Cups,
+  choices: [u8; 8],
+) {
+  var game = Game.new(laid_out(layout, cups)), last_change: Int? = none
+  for choice in choices {
+    if game.is_over() { break }
+    was = favorite(game)
+    game.play(pick(game.pot, choice))
+    if favorite(game) != was { last_change = game.history.size }
+  }
+
+  decider = deciding_move(game)
+  slip = if decider is some(found) and found.reason is :slip(_, _, _) { found.number } else { none }
+  expect slip == last_change
+}
