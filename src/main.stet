@@ -9,6 +9,7 @@ import ./game { Cook, Game }
 import ./narration { Names }
 import ./picture
 import ./pot { Move }
+import ./review
 
 // The Last Good Dumpling, a take-away game in a boiling pot.
 data Options {
@@ -38,6 +39,8 @@ fn main() -> u8 {
   if contest.game.is_over() {
     show(contest.game, names)
     Console.print(narration.outcome(contest.game, names))
+    decider = review.deciding_move(contest.game)
+    Console.print("\n{narration.post_mortem(contest.game, decider, names)}")
   } else {
     Console.print("The pot is left to boil. Goodbye!")
   }

@@ -16,7 +16,7 @@ fn lines_starting(text: Str, starts: [Str]) -> List<Str> {
 test "a game against the computer" with scenarios {
   with_tool(() => {
     text = output("-n 5 -s 1", "a\nb\n")
-    expect lines_starting(text, ["This pot", "Turn ", "The computer"]) == [
+    expect lines_starting(text, ["This pot", "Turn ", "The computer", "The move"]) == [
       "This pot is solved: with perfect play, you would win by 1.",
       "Turn 1. You scooped a for 1 point.",
       "Turn 2. The computer scooped c-d for 5 points.",
@@ -24,6 +24,7 @@ test "a game against the computer" with scenarios {
       "Turn 3. You scooped b for 1 point.",
       "Turn 4. The computer scooped e for 2 points.",
       "The computer won, 9 to 2.",
+      "The move that decided it: turn 1, when you scooped a.",
     ]
   })
 }

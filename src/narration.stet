@@ -5,6 +5,7 @@ import ./deal { Deal }
 import ./game { Cook, Game, Turn }
 import ./picture { letter }
 import ./pot { Dumpling, Filling, Move, ladle_size, last_dumpling_bonus }
+import ./review { Decider }
 
 pub data Names { computer_cook: Cook? }
 
@@ -32,6 +33,7 @@ pub fn rules() -> Text {
       water    Pour a cup from the shared jug. Nothing bursts or rises, and the
                submerged dumplings sink a turn further.
       help, quit
+    Numbers above the pot count down to a burst, and those below it to a rise.
     A floater marked !1! bursts after the next scoop, unless it's in the ladle.
     If nothing floats, the pot boils on until something does.
     The scoop that ends the game has the last good dumpling, worth {last_dumpling_bonus} more.
@@ -100,4 +102,48 @@ pub fn outcome(game: Game, names: Names) -> Text {
   if game.lead(:first) == 0 { return "It's a tie, at {game.score(:first)} each." }
   winner: Cook = if game.lead(:first) > 0 { :first } else { :second }
   "{names.capitalized(winner)} won, {game.score(winner)} to {game.score(winner.other())}."
+}
+
+// Names the deciding move, and shows the pot as that cook found it.
+pub fn post_mortem(game: Game, decider: Decider?, names: Names) -> Text {
+  some(found) = decider else {
+    hedge = if is_small(game.deal) { "" } else { ", as far as the computer can see" }
+    return "No move decided it: the deal did{hedge}."
+  }
+
+  turn = found.turn
+  reason = match found.reason {
+    :slip(margin, better, better_margin) => {
+      "That led to {ending(margin)}, while {alternative(better)} led to {ending(better_margin)}."
+    }
+    :narrow_path(good_moves, all_moves) => {
+      kept = if game.lead(turn.cook) > 0 { "kept the win" } else { "held the tie" }
+      which = if good_moves == 1 { "the only one" } else { "one of just {good_moves}" }
+      "Of {all_moves} possible moves, it was {which} that {kept}."
+    }
+  }
+
+  basis = if found.is_estimate() {
+    "That's an estimate from looking ahead, since the pot was too large to solve."
+  } else {
+    "That's with perfect play by both cooks afterward."
+  }
+
+  """
+    The move that decided it: turn {found.number}, when {names.of(turn.cook)} {action(turn.move)}.
+
+    {picture.draw(turn.pot)}
+
+    {reason}
+    {basis}
+    """
+}
+
+fn ending(margin: Int) -> Text {
+  if margin == 0 { return "a tie" }
+  if margin > 0 { "a win by {margin}" } else { "a loss by {-margin}" }
+}
+
+fn alternative(move: Move) -> Text {
+  if move is :water { "cold water" } else { "scooping {notation(move)}" }
 }

@@ -28,3 +28,39 @@ test outcome_of_first_scoop {
 }
 
 expect rules().lines().all(line => line.size <= 80)
+
+fn post_mortem_lines(words: Str, moves: [Move]) -> List<Text> {
+  var game = Game.new(sketch(words, cups: 1))
+  for move in moves { game.play(move) }
+  while not game.is_over() { game.play(game.pot.moves()[0]) }
+  text = post_mortem(game, review.deciding_move(game), Names { computer_cook: none })
+  text.lines().map(line => Text(line))
+}
+
+test "a slip is shown beside the better move, with the pot as it was" {
+  lines = post_mortem_lines("5^2", [:water])
+  expect lines[0] == "The move that decided it: turn 1, when Cook 1 poured cold water."
+  expect lines[2..12].join("\n") == picture.draw(sketch("5^2", cups: 1))
+  expect lines[13..] == [
+    "That led to a loss by 7, while scooping a led to a win by 7.",
+    "That's with perfect play by both cooks afterward.",
+  ]
+}
+
+test "a clean win names the move that kept it" {
+  expect post_mortem_lines("5^2", [])
+    .has("Of 2 possible moves, it was the only one that kept the win.")
+}
+
+test "an estimate is called one" {
+  lines = post_mortem_lines("5^2 5^2 5^2 " + "1. 1_9 ".repeat(10), [:water, scoop(0, 2)])
+  expect lines.last()
+    == "That's an estimate from looking ahead, since the pot was too large to solve."
+}
+
+test "a game without a deciding move says so" {
+  var game = Game.new(sketch("5^2"))
+  game.play(scoop(0, 0))
+  expect post_mortem(game, none, Names { computer_cook: none })
+    == "No move decided it: the deal did."
+}

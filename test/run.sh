@@ -19,3 +19,4 @@ for _ in $(seq 29); do printf '%s\n' a b c d e f g h i j k l m n o p q r s t u v
 "$PROGRAM" -n 26 -s 1 < in > out
 expect_text 'too large to solve'
 expect_text 'The computer won'
+expect_text 'The move that decided it'
