@@ -1,0 +1,109 @@
+#!/usr/bin/env python3
+"""Plays the built program, $PROGRAM, knowing only the printed rules and the first picture."""
+import functools
+import os
+import random
+import re
+import subprocess
+
+FLOATS_FOR = {1: 4, 2: 3, 3: 2, 5: 2}
+GONE = (0, 0)
+
+# A pot is its dumplings and its cups. A dumpling is its points and a timer, which is the turns
+# until it bursts, or else minus the turns until it rises.
+
+
+def read_picture(lines, size):
+    bottom = max(at for at, line in enumerate(lines) if line.startswith("\\_"))
+    dumplings = []
+    for spot in range(size):
+        column = 2 + 4 * spot if size <= 16 else 1 + 3 * spot
+        bursts, *water, _, rises = (line[column:column + 3] for line in lines[bottom - 6:bottom + 2])
+        points = [int(cell[1]) for cell in water if cell.startswith("(")]
+        timer = int(bursts.strip(" !") or 0) - int(rises.strip() or 0)
+        dumplings.append((points[0], timer) if points else GONE)
+    return tuple(dumplings), int(re.search(r"(\d) cups? of", lines[bottom + 2])[1])
+
+
+def rise(dumpling, turns):
+    points, timer = dumpling
+    return points, timer + turns if timer + turns < 0 else FLOATS_FOR[points]
+
+
+def scoop(dumplings, first, last):
+    gain, rest = 0, []
+    for spot, (points, timer) in enumerate(dumplings):
+        if first <= spot <= last or timer in (0, 1):
+            gain += points if first <= spot <= last else -points
+            rest.append(GONE)
+        elif timer > 0:
+            rest.append((points, timer - 1))
+        else:
+            rest.append(rise((points, timer), -timer if spot in (first - 1, last + 1) else 1))
+    if all(each == GONE for each in rest):
+        return gain + 2, tuple(rest)
+    while not any(timer > 0 for _, timer in rest):
+        rest = [each if each == GONE else rise(each, 1) for each in rest]
+    return gain, tuple(rest)
+
+
+def moves(pot):
+    """Maps what to type for each move to its gain and the pot that it leaves."""
+    (dumplings, cups), found = pot, {}
+    for first in range(len(dumplings)):
+        for last in range(first, min(first + 3, len(dumplings))):
+            if dumplings[last][1] <= 0:
+                break
+            gain, rest = scoop(dumplings, first, last)
+            name = chr(97 + first) + (f"-{chr(97 + last)}" if last > first else "")
+            found[name] = gain, (rest, cups)
+    if cups and found:
+        found["water"] = 0, (tuple((p, t - 1 if t < 0 else t) for p, t in dumplings), cups - 1)
+    return found
+
+
+@functools.cache
+def best_margin(pot):
+    return max((gain - best_margin(rest) for gain, rest in moves(pot).values()), default=0)
+
+
+def perfect_move(pot):
+    options = moves(pot)
+    return max(options, key=lambda name: options[name][0] - best_margin(options[name][1]))
+
+
+def play(size, seed, choose, *options):
+    """Plays a game, checks each picture against the rules, and returns the lines and our lead."""
+    command = [os.environ["PROGRAM"], "-n", str(size), "-s", str(seed), *options]
+    lines, pot, scores = [], None, {"You": 0, "The computer": 0}
+    with subprocess.Popen(command, stdin=subprocess.PIPE, stdout=subprocess.PIPE, text=True) as game:
+        for line in game.stdout:
+            lines.append(line.rstrip("\n"))
+            if line.startswith("Score:"):
+                pot = pot or read_picture(lines, size)
+                assert read_picture(lines, size) == pot, (command, lines[-12:])
+                assert all(re.search(rf"{who.lower()} {n}\b", line) for who, n in scores.items())
+            elif line == "Your move?\n":
+                print(choose(pot), file=game.stdin, flush=True)
+            elif turn := re.match(r"Turn \d+\. (.*) (?:scooped (\S+)|poured)", line):
+                gain, pot = moves(pot)[turn[2] or "water"]
+                scores[turn[1]] += gain
+    assert game.returncode == 0 and not moves(pot), command
+    return "\n".join(lines), scores["You"] - scores["The computer"]
+
+
+# Perfect play beats the computer by just the margin that it forecast.
+for seed, options in [(1, []), (2, []), (3, ["--computer-first"])]:
+    text, lead = play(12, seed, perfect_move, *options)
+    assert lead == 2 and "you would win by 2" in text and "announces" not in text, text
+
+# Against careless play, it announces margins and keeps to them, in small pots and large ones.
+rng = random.Random(1)
+for size in [8, 12, 13, 16, 17, 21, 26]:
+    announced = []
+    for seed in range(3):
+        text, lead = play(size, seed, lambda pot: rng.choice(list(moves(pot))))
+        margins = [int(margin) for margin in re.findall(r"at least (\d+)", text)]
+        assert all(-lead >= margin for margin in margins), text
+        announced += margins
+    assert announced, size
