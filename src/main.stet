@@ -29,9 +29,10 @@ fn main() -> u8 {
   options = cli.read<Options>("dumpling") catch e { return cli.report(e) }
   seed = options.seed else Random.below(100_000)
   names = Names { computer_cook: options.computer_cook() }
-  dealt = deal.close_deal(seed, options.dumplings, names.computer_cook)
 
+  // Finding a close deal can take a few seconds, so the rules are there to read meanwhile.
   Console.print("THE LAST GOOD DUMPLING (seed {seed})\n\n{narration.rules()}\n")
+  dealt = deal.close_deal(seed, options.dumplings, names.computer_cook)
   Console.print(narration.forecast(dealt, names))
   var contest = Contest.new(dealt.pot, names.computer_cook)
   play(edit contest, names) catch e { return io.report(2, "dumpling: {e}") }
