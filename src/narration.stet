@@ -106,11 +106,7 @@ pub fn outcome(game: Game, names: Names) -> Text {
 
 // Names the deciding move, and shows the pot as that cook found it.
 pub fn post_mortem(game: Game, decider: Decider?, names: Names) -> Text {
-  some(found) = decider else {
-    hedge = if is_small(game.deal) { "" } else { ", as far as the computer can see" }
-    return "No move decided it: the deal did{hedge}."
-  }
-
+  found = decider else return "No move decided it: the deal did."
   turn = found.turn
   reason = match found.reason {
     :slip(margin, better, better_margin) => {
@@ -121,6 +117,7 @@ pub fn post_mortem(game: Game, decider: Decider?, names: Names) -> Text {
       which = if good_moves == 1 { "the only one" } else { "one of just {good_moves}" }
       "Of {all_moves} possible moves, it was {which} that {kept}."
     }
+    :settled => "No earlier move stands out, and from here on the result was never in doubt."
   }
 
   basis = if found.is_estimate() {

@@ -8,6 +8,7 @@ import ./solver { Solver }
 pub type Reason =
   | slip(margin: Int, better: Move, better_margin: Int)  // The move gave away a win or a tie.
   | narrow_path(good_moves: Int, all_moves: Int)  // It kept a result that others would have lost.
+  | settled  // It left a small pot, whose result never changed.
 
 pub data Decider { number: Int, turn: Turn, reason: Reason }
 
@@ -15,7 +16,8 @@ pub data Decider { number: Int, turn: Turn, reason: Reason }
 pub fn Decider.is_estimate(self) -> Bool { not is_small(@turn.pot) }
 
 // The last slip decided the game, since the result never changed again. If nobody slipped, it was
-// the move that was hardest to find. Returns none if no turn had a choice that mattered.
+// the move that was hardest to find. Returns none if the deal was small, and no turn had a choice
+// that mattered.
 pub fn deciding_move(game: Game) -> Decider? {
   require game.is_over()
 
@@ -28,7 +30,13 @@ pub fn deciding_move(game: Game) -> Decider? {
     hardest = decider
   }
 
-  hardest
+  hardest else last_large_turn(game)
+}
+
+// Looking ahead can miss the deciding move, but it came no later than this one.
+fn last_large_turn(game: Game) -> Decider? {
+  at = try game.history.find_last_where(turn => not is_small(turn.pot))
+  Decider { number: at + 1, turn: game.history[at], reason: :settled }
 }
 
 // `ending` is 1 if the cook went on to win, 0 if they tied and -1 if they lost.

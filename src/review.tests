@@ -38,6 +38,13 @@ test "a slip in a large pot is an estimate" {
   expect decider.reason is :slip(_, better, _) and better == scoop(0, 2)
 }
 
+test "if no move stands out in a large pot, it's the one that left the pot small" {
+  var game = Game.new(sketch("1^1 " + List.filled_by(12, at => "1_{at + 2}").join(" ")))
+  while not game.is_over() { game.play(game.pot.moves()[0]) }
+  decider = deciding_move(game) else panic("no deciding move")
+  expect (decider.number, decider.reason) == (1, Reason.settled) and decider.is_estimate()
+}
+
 fn slow_margin(pot: Pot) -> Int {
   pot.moves().map(move => pot.gain(move) - slow_margin(pot.after(move))).max() else 0
 }
