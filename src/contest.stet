@@ -46,6 +46,7 @@ pub fn Contest.play_person(edit self, move: Move) {
 // Returns a margin to announce, if the computer is now sure of more than it has announced so far.
 pub fn Contest.play_computer(edit self) -> Int? {
   require @is_computers_turn(), not @game.is_over()
+  claim terminates
   claim @computer_cook == old @computer_cook
 
   // What's announced is what's guaranteed, and no guarantee is ever lowered or withdrawn.

@@ -49,6 +49,7 @@ pub type Solver { margins: Map<Pot, Int> }
 pub fn Solver.new() -> Solver { Solver { margins: Map() } }
 
 pub fn Solver.margin(edit self, pot: Pot) -> Int {
+  decreases (pot.turns_left(), 2)
   claim result == best_margin(pot)
 
   if pot.is_empty() { return 0 }
@@ -60,6 +61,7 @@ pub fn Solver.margin(edit self, pot: Pot) -> Int {
 
 pub fn Solver.rate(edit self, pot: Pot, move: Move) -> Choice {
   proved require pot.allows(move)
+  decreases (pot.turns_left(), 0)
   claim result.move == move, result.margin == margin_of(pot, move)
 
   Choice { move, margin: pot.gain(move) - @margin(pot.after(move)) }
@@ -68,6 +70,7 @@ pub fn Solver.rate(edit self, pot: Pot, move: Move) -> Choice {
 // Of equally good moves this picks the first, so it doesn't pour water for nothing.
 pub fn Solver.best_move(edit self, pot: Pot) -> Choice {
   require not pot.is_empty()
+  decreases (pot.turns_left(), 1)
   claim pot.allows(result.move) and result.margin == margin_of(pot, result.move)
   claim result.margin == best_margin(pot)
 
