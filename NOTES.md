@@ -24,3 +24,20 @@ SPEC.md is a short brief, so these are decided here until the owner says otherwi
 6. A line that isn't a legal move costs me nothing: the pot and the turn stay as they were.
 7. The picture shows the pot as it is, and the move that's named afterward really did decide the
    game, or else is said to be an estimate.
+
+## Other rules
+- A pot holds 1 to 26 dumplings, one for each letter. Pots of one size have the same mix of fillings.
+- A dumpling keeps its spot, so one that's served or burst leaves a gap that no scoop can cross.
+- The deal is the first of up to 60 shuffles in which the computer's opponent can win by 1 or 2, or
+  the first of two people by 0 or 1, and otherwise the nearest. In a large pot that's an estimate.
+  In a pot of three or fewer, whoever starts can take everything.
+- The same seed and options give the same pot, and the same moves then give the same game.
+- The computer announces only a win, and again only when the margin grows. It says nothing on the
+  move that ends the game.
+- The deciding move is the last one that gave away a win or a tie. If none did, it's the one that
+  kept the result when the smallest share of the moves would have. If there's none of those either,
+  it's the last move in a large pot, or a small pot is said to have been decided by the deal.
+- A run can also be typed as `cde` or `e-c`, in either case, and after the word `scoop`.
+- The end of the input is the same as `quit`, and both exit with 0. Wrong options, or input that
+  can't be read, exit with 2.
+- The picture fits in 80 columns, so a large pot is drawn closer together and may lose its labels.
