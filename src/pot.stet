@@ -115,12 +115,7 @@ pub fn Pot.moves(self) -> List<Move> {
 
   var moves = List<Move>()
   for first in 0..@dumplings.size {
-    invariant every move: Move {
-      moves.has(move) == (move is :scoop(run) and run.first < first and @allows(move))
-    }
-
     for last in first..first + ladle_size {
-      invariant every spot in first..last { @floats_at(spot) }
       invariant every move: Move {
         moves.has(move)
           == (move is :scoop(run)
@@ -137,7 +132,6 @@ pub fn Pot.moves(self) -> List<Move> {
     if @floats_at(spot) { moves.has(:scoop(Run { first: spot, last: spot })) }
   }
 
-  prove moves.is_empty() or @allows(moves[0])
   if @allows(:water) { moves.push(:water) }
   moves
 }

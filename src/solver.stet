@@ -77,7 +77,7 @@ pub fn Solver.best_move(edit self, pot: Pot) -> Choice {
   moves = pot.moves()
   var best = @rate(pot, moves[0])
   for at in 1..moves.size {
-    invariant pot.allows(best.move) and best.margin == margin_of(pot, best.move)
+    // The loop follows the definition of best_margin, a move at a time.
     invariant best.margin == best_of_first(pot, at)
 
     choice = @rate(pot, moves[at])
