@@ -84,3 +84,93 @@ test "wrong options are refused" with scenarios {
     expect run.exit_code == 2 and run.stdout == "" and run.stderr.starts_with("dumpling: ")
   })
 }
+
+// The lines that close a game, without the picture.
+fn ending(arguments: Str, input: Str) -> List<Text> {
+  lines = output(arguments, input).lines().map(line => Text(line))
+  at = lines.find_where(line => line.starts_with("The move that")) else panic("no move is named")
+  [lines[at - 2], lines[at]] + lines[at + 13..]
+}
+
+// Turn 1 gave the win away, which looking ahead doesn't see.
+test "a kept win is an estimate if the pot began large" with scenarios {
+  with_tool(() => {
+    expect ending("-n 13 -s 569", "f-g\nh\nc-d\nl\n") == [
+      "The computer won, 11 to 10.",
+      "The move that decided it: turn 2, when the computer scooped e.",
+      "Of 7 possible moves, it was the only one that kept the win.",
+      "That's with perfect play by both cooks afterward.",
+      "That this move decided it is an estimate: the pot began too large to solve.",
+    ]
+  })
+}
+
+test "a held tie is an estimate if the pot began large" with scenarios {
+  with_tool(() => {
+    expect ending("-n 15 -s 424", "l\nm\nn\nc\nd\n") == [
+      "It's a tie, at 14 each.",
+      "The move that decided it: turn 4, when the computer scooped j-k.",
+      "Of 9 possible moves, it was the only one that held the tie.",
+      "That's with perfect play by both cooks afterward.",
+      "That this move decided it is an estimate: the pot began too large to solve.",
+    ]
+  })
+}
+
+test "a person's kept win is an estimate if the pot began large" with scenarios {
+  with_tool(() => {
+    expect ending("-n 14 -s 64", "n\nk-m\na\ng\n") == [
+      "You won, 12 to 9.",
+      "The move that decided it: turn 3, when you scooped k-m.",
+      "Of 13 possible moves, it was one of just 2 that kept the win.",
+      "That's with perfect play by both cooks afterward.",
+      "That this move decided it is an estimate: the pot began too large to solve.",
+    ]
+  })
+}
+
+test "two people are told of the estimate too" with scenarios {
+  input = "n\nm\nwater\nwater\nwater\nf\ng\nb\na\nh\ni\ns\np\nj\nt\nd\n"
+  with_tool(() => {
+    expect ending("-n 20 -s 1 --two-cooks", input) == [
+      "Cook 1 won, 13 to 6.",
+      "The move that decided it: turn 13, when Cook 1 scooped p.",
+      "Of 4 possible moves, it was one of just 3 that kept the win.",
+      "That's with perfect play by both cooks afterward.",
+      "That this move decided it is an estimate: the pot began too large to solve.",
+    ]
+  })
+}
+
+test "a slip with 12 or fewer left is certain, though the pot began large" with scenarios {
+  with_tool(() => {
+    expect ending("-n 14 -s 1 --computer-first", "h-i\nwater\nk\nn\n") == [
+      "The computer won, 14 to 9.",
+      "The move that decided it: turn 4, when you poured cold water.",
+      "That led to a loss by 5, while scooping c led to a win by 3.",
+      "That's with perfect play by both cooks afterward.",
+    ]
+  })
+}
+
+test "a move with more than 12 left is called an estimate just once" with scenarios {
+  with_tool(() => {
+    expect ending("-n 16 -s 3", "f-g\nj-k\nn\nb\nd\n") == [
+      "The computer won, 18 to 13.",
+      "The move that decided it: turn 3, when you scooped j-k.",
+      "That led to a loss by 2, while scooping i-k led to a win by 1.",
+      "That's an estimate from looking ahead, since the pot was too large to solve.",
+    ]
+  })
+}
+
+test "a kept win is certain if the pot began with 12" with scenarios {
+  with_tool(() => {
+    expect ending("-n 12 -s 1", "f\ng-h\nj\nwater\nd\na\n") == [
+      "You won, 11 to 9.",
+      "The move that decided it: turn 3, when you scooped g-h.",
+      "Of 11 possible moves, it was the only one that kept the win.",
+      "That's with perfect play by both cooks afterward.",
+    ]
+  })
+}
