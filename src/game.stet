@@ -12,6 +12,14 @@ pub fn Cook.other(self) -> Cook {
 // A move that was made, and the game as the cook found it.
 pub data Turn { cook: Cook, pot: Pot, lead: Int, move: Move }
 
+// Whether the turn left this cook to move, at this pot and with this lead.
+pub spec fn Turn.leads_to(self, cook: Cook, pot: Pot, lead: Int) -> Bool {
+  @pot.allows(@move)
+    and cook != @cook
+    and pot == @pot.after(@move)
+    and lead == -(@lead + @pot.gain(@move))
+}
+
 pub type Game {
   pub readonly deal: Pot,
   pub readonly pot: Pot,
@@ -29,6 +37,16 @@ pub type Game {
   claim @first_score + @second_score == @pot.tally() - @deal.tally()
 
   claim every turn in @history { turn.pot.allows(turn.move) }
+
+  // The history runs from the deal to the game as it stands, and the pot never grows.
+  claim @deal == if @history.first() is some(first) { first.pot } else { @pot }
+  claim every at in 1..@history.size {
+    @history[at - 1].leads_to(@history[at].cook, @history[at].pot, @history[at].lead)
+  }
+  claim if @history.last() is some(last) {
+    last.leads_to(@to_move, @pot, @score(@to_move) - @score(@to_move.other()))
+  }
+  claim @pot.left() <= @deal.left(), every turn in @history { turn.pot.left() <= @deal.left() }
 
 pub fn Game.new(deal: Pot) -> Game { Game { deal, pot: deal } }
 

@@ -1,4 +1,6 @@
-import ./sketch { scoop, sketch }
+import ./pot { Cups, Pot }
+import ./sketch { Layout, laid_out, pick, scoop, sketch }
+import ./solver { Solver }
 
 test "a scoop's account has what it served, stirred up and burst" {
   turn = Turn { cook: :second, pot: sketch("5_4 1^2 2^2 1. 3^1 1_1"), lead: 0, move: scoop(1, 2) }
@@ -63,4 +65,43 @@ test "a game without a deciding move says so" {
   game.play(scoop(0, 0))
   expect post_mortem(game, none, Names { computer_cook: none })
     == "No move decided it: the deal did."
+}
+
+// Fills up a layout with dumplings that rise late and one by one, so that it's quick to solve.
+fn padded(layout: Layout, size: Int, cups: Cups) -> Pot {
+  late = List.filled_by(size - layout.size, at => Dumpling {
+    filling: Filling.all[at % Filling.all.size],
+    state: :submerged(at + 8),
+  })
+
+  Pot.new(laid_out(layout, cups).dumplings + late, cups)
+}
+
+// Who wins from here with perfect play: 1 for the first cook, -1 for the second, or 0.
+fn favorite(edit solver: Solver, game: Game) -> Int {
+  to_come = solver.margin(game.pot)
+  (game.lead(:first) + if game.to_move is :first { to_come } else { -to_come }).sign()
+}
+
+test "an ending names the last slip, if any, or else says once that it's an estimate" (
+  layout: Layout,
+  cups: Cups,
+  choices: [u8; 18],
+) {
+  size = each(12..=15)
+  var game = Game.new(padded(layout, size, cups)), solver = Solver.new(), last_slip: Int? = none
+  for choice in choices {
+    if game.is_over() { break }
+    was = favorite(edit solver, game)
+    game.play(pick(game.pot, choice))
+    if favorite(edit solver, game) != was { last_slip = game.history.size }
+  }
+
+  text = post_mortem(game, review.deciding_move(game), Names { computer_cook: none })
+  is_certain =
+    size <= 12 or (last_slip is some(number) and game.history[number - 1].pot.left() <= 12)
+  expect text.count("estimate") == if is_certain { 0 } else { 1 }
+  if is_certain and last_slip is some(number) {
+    expect text.starts_with("The move that decided it: turn {number},")
+  }
 }

@@ -2,7 +2,7 @@
 import ./computer { is_small }
 import ./game { Game, Turn }
 import ./pot { Move }
-import ./solver { Solver }
+import ./solver { Solver, best_margin, margin_of, no_move_beats_the_best, some_move_is_the_best }
 
 // Each margin is the final lead of the cook who moved, if both play their best afterward.
 pub type Reason =
@@ -15,14 +15,57 @@ pub data Decider { number: Int, turn: Turn, reason: Reason }
 // In a large pot, the margins come from looking ahead.
 pub fn Decider.is_estimate(self) -> Bool { not is_small(@turn.pot) }
 
+// Whether the move gave away a win or a tie, by perfect play in a pot of any size.
+spec fn is_slip(turn: Turn) -> Bool {
+  turn.pot.allows(turn.move)
+    and (turn.lead + margin_of(turn.pot, turn.move)).sign()
+      < (turn.lead + best_margin(turn.pot)).sign()
+}
+
+// Whether nobody slipped after the first `count` turns.
+spec fn has_no_slip_after(game: Game, count: Int) -> Bool {
+  every at, turn in game.history {
+    if at >= count { not is_slip(turn) }
+  }
+}
+
 // The last slip decided the game, since the result never changed again. If nobody slipped, it was
 // the move that was hardest to find. Returns none if the deal was small, and no turn had a choice
 // that mattered.
 pub fn deciding_move(game: Game) -> Decider? {
   require game.is_over()
+  claim if result is some(named) { game.history.get(named.number - 1) == named.turn }
+
+  // Unless the move is called an estimate, no other turn was the last slip.
+  claim if result is some(named) and not named.is_estimate() {
+    has_no_slip_after(game, if is_slip(named.turn) { named.number } else { 0 })
+  }
+
+  // A small deal never gets an estimate. After a large one, only a slip in a small pot is certain.
+  claim if result is some(named) {
+    named.is_estimate()
+      == not (is_small(game.deal) or (is_small(named.turn.pot) and is_slip(named.turn)))
+  }
+
+  // The deal is only given the credit if it was small, and nobody slipped.
+  claim if result is none { is_small(game.deal) and has_no_slip_after(game, 0) }
 
   var solver = Solver.new(), hardest: Decider? = none
   for at, turn in reverse game.history {
+    invariant if hardest is some(named) {
+      game.history.get(named.number - 1) == named.turn
+        and named.reason is :narrow_path(_, _)
+        and not (is_small(named.turn.pot) and is_slip(named.turn))
+    }
+
+    // For as long as the pots are small, the result was already what it came to be.
+    invariant if game.history.get(at) is some(next) and is_small(next.pot) {
+      has_no_slip_after(game, at)
+        and (next.lead + best_margin(next.pot)).sign()
+          == (game.score(next.cook) - game.score(next.cook.other())).sign()
+    }
+
+    proof no_move_beats_the_best(turn.pot, turn.move)
     reason = significance(edit solver, turn, game.lead(turn.cook).sign()) else continue
     decider = Decider { number: at + 1, turn, reason }
     if reason is :slip(_, _, _) { return decider }
@@ -42,14 +85,22 @@ fn last_large_turn(game: Game) -> Decider? {
 // `ending` is 1 if the cook went on to win, 0 if they tied and -1 if they lost.
 fn significance(edit solver: Solver, turn: Turn, ending: Int) -> Reason? {
   proved require turn.pot.allows(turn.move)
+  claim if is_small(turn.pot) and (turn.lead + margin_of(turn.pot, turn.move)).sign() == ending {
+    (result is some(:slip(_, _, _))) == is_slip(turn)
+  }
 
   margin = turn.lead + computer.rate(edit solver, turn.pot, turn.move).margin
   if margin.sign() != ending { return none }
 
   choices = turn.pot.moves().map(move => computer.rate(edit solver, turn.pot, move))
   best = choices.max_by(choice => choice.margin) else panic("the move that was played is a choice")
-  best_margin = turn.lead + best.margin
-  if best_margin.sign() > ending { return :slip(margin, best.move, best_margin) }
+  prove if is_small(turn.pot) { best.margin == best_margin(turn.pot) } by {
+    no_move_beats_the_best(turn.pot, best.move)
+    some_move_is_the_best(turn.pot)
+  }
+
+  better_margin = turn.lead + best.margin
+  if better_margin.sign() > ending { return :slip(margin, best.move, better_margin) }
 
   good_moves = choices.count(choice => (turn.lead + choice.margin).sign() == ending)
   if good_moves < choices.size { :narrow_path(good_moves, choices.size) } else { none }

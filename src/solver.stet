@@ -40,6 +40,20 @@ proof fn none_beats_the_best_of_first(pot: Pot, count: Int, at: Int) {
   if at < count - 1 { none_beats_the_best_of_first(pot, count - 1, at) }
 }
 
+pub proof fn some_move_is_the_best(pot: Pot) {
+  require not pot.is_empty()
+  claim any move in pot.moves() { margin_of(pot, move) == best_margin(pot) }
+
+  one_is_the_best_of_first(pot, pot.moves().size)
+}
+
+proof fn one_is_the_best_of_first(pot: Pot, count: Int) {
+  require 1 <= count <= pot.moves().size
+  claim any at in 0..count { margin_of(pot, pot.moves()[at]) == best_of_first(pot, count) }
+
+  if count > 1 { one_is_the_best_of_first(pot, count - 1) }
+}
+
 // A move, and how much more than the other cook its maker scores from this move on.
 pub data Choice { move: Move, margin: Int }
 
