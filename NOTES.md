@@ -22,8 +22,10 @@ SPEC.md is a short brief, so these are decided here until the owner says otherwi
 5. Once the computer announces a guaranteed margin, it finishes at least that far ahead, whatever I
    do.
 6. A line that isn't a legal move costs me nothing: the pot and the turn stay as they were.
-7. The picture shows the pot as it is, and the move that's named afterward really did decide the
-   game, or else is said to be an estimate.
+7. The picture shows the pot as it is.
+8. The move that's named afterward really did decide the game, or else is said to be an estimate. If
+   it isn't called one, no other turn was the last to give away a win or a tie.
+9. A game that began with 12 or fewer dumplings never speaks of an estimate.
 
 ## Other rules
 - A pot holds 1 to 26 dumplings, one for each letter. Pots of one size have the same mix of fillings.
@@ -37,6 +39,9 @@ SPEC.md is a short brief, so these are decided here until the owner says otherwi
 - The deciding move is the last one that gave away a win or a tie. If none did, it's the one that
   kept the result when the smallest share of the moves would have. If there's none of those either,
   it's the last move in a large pot, or a small pot is said to have been decided by the deal.
+- An ending says that it's an estimate at most once, whoever is playing. For a move made with more
+  than 12 left, that replaces the line about perfect play. For a later move that kept the win or
+  held the tie, it's a line of its own after that one.
 - A run can also be typed as `cde` or `e-c`, in either case, and after the word `scoop`.
 - The end of the input is the same as `quit`, and both exit with 0. Wrong options, or input that
   can't be read, exit with 2.

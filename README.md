@@ -27,6 +27,10 @@ then you're shown the move that decided it.
 With 12 or fewer dumplings left, the computer plays perfectly, and announces any winning margin that
 it's sure of. With more, it looks eight turns ahead.
 
+If the pot began with more than 12, the move that's named is certain only when it gave away a win or
+a tie with 12 or fewer left. Every other ending of such a game says that it's an estimate, since an
+earlier move may have given the game away unseen.
+
 ## Running it
 
     stet build
@@ -47,12 +51,18 @@ it's sure of. With more, it looks eight turns ahead.
 - With 12 or fewer dumplings left, no move would do better than the computer's.
 - The computer finishes at least as far ahead as the margin that it guarantees, whatever you do, and
   never lowers or withdraws that margin. Printing it is only tested.
+- Unless the move that's named is an estimate, no other turn was the last to give away a win or a
+  tie. It's never an estimate if the pot began with 12 or fewer. If the pot began with more, it's an
+  estimate unless it gave away a win or a tie with 12 or fewer left. Printing that is only tested.
 
 ## What's only tested
 
 - Which moves are legal, when dumplings rise and burst, and what stirring and water do to them. The
   pot is compared with a timetable, and the built program with a second copy of the rules in Python.
-- The look-ahead, and the choice of the deciding move, which are compared with plain searches.
+- The look-ahead, which is compared with a plain search.
+- That the last move to give away a win or a tie is the one named, if a larger pot had 12 or fewer
+  left by then. Which move is named when nobody is known to have given one away, and the margins and
+  counts that are shown with it.
 - The deal, the picture and all the wording.
 - That every legal move can be typed, and that any other line leaves the game as it was.
 - That the program doesn't crash, and answers in good time. A deal can take a few seconds.

@@ -120,20 +120,25 @@ pub fn post_mortem(game: Game, decider: Decider?, names: Names) -> Text {
     :settled => "No earlier move stands out, and from here on the result was never in doubt."
   }
 
-  basis = if found.is_estimate() {
-    "That's an estimate from looking ahead, since the pot was too large to solve."
-  } else {
-    "That's with perfect play by both cooks afterward."
-  }
-
   """
     The move that decided it: turn {found.number}, when {names.of(turn.cook)} {action(turn.move)}.
 
     {picture.draw(turn.pot)}
 
     {reason}
-    {basis}
+    {basis(game, found)}
     """
+}
+
+// How far the verdict can be trusted.
+fn basis(game: Game, decider: Decider) -> Text {
+  if decider.is_from_lookahead() {
+    return "That's an estimate from looking ahead, since the pot was too large to solve."
+  }
+
+  solved = "That's with perfect play by both cooks afterward."
+  if not decider.is_estimate(game) { return solved }
+  "{solved}\nThat this move decided it is an estimate: the pot began too large to solve."
 }
 
 fn ending(margin: Int) -> Text {

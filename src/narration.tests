@@ -77,6 +77,16 @@ fn padded(layout: Layout, size: Int, cups: Cups) -> Pot {
   Pot.new(laid_out(layout, cups).dumplings + late, cups)
 }
 
+test "a move that was solved is still an estimate if it only kept the result of a large pot" {
+  var game = Game.new(padded([], 13, 2))
+  while not game.is_over() { game.play(game.pot.moves()[0]) }
+  text = post_mortem(game, review.deciding_move(game), Names { computer_cook: none })
+  expect text.lines().last_items(2) == [
+    "That's with perfect play by both cooks afterward.",
+    "That this move decided it is an estimate: the pot began too large to solve.",
+  ]
+}
+
 // Who wins from here with perfect play: 1 for the first cook, -1 for the second, or 0.
 fn favorite(edit solver: Solver, game: Game) -> Int {
   to_come = solver.margin(game.pot)

@@ -13,7 +13,14 @@ pub type Reason =
 pub data Decider { number: Int, turn: Turn, reason: Reason }
 
 // In a large pot, the margins come from looking ahead.
-pub fn Decider.is_estimate(self) -> Bool { not is_small(@turn.pot) }
+pub fn Decider.is_from_lookahead(self) -> Bool { not is_small(@turn.pot) }
+
+// Whether some other move may have decided the game. A slip only has to be the last one, so the
+// turns before it don't matter. Any other move is named because nobody slipped at all, and looking
+// ahead can miss a slip that was made while the pot was large.
+pub fn Decider.is_estimate(self, game: Game) -> Bool {
+  if @reason is :slip(_, _, _) { @is_from_lookahead() } else { not is_small(game.deal) }
+}
 
 // Whether the move gave away a win or a tie, by perfect play in a pot of any size.
 spec fn is_slip(turn: Turn) -> Bool {
@@ -37,13 +44,13 @@ pub fn deciding_move(game: Game) -> Decider? {
   claim if result is some(named) { game.history.get(named.number - 1) == named.turn }
 
   // Unless the move is called an estimate, no other turn was the last slip.
-  claim if result is some(named) and not named.is_estimate() {
+  claim if result is some(named) and not named.is_estimate(game) {
     has_no_slip_after(game, if is_slip(named.turn) { named.number } else { 0 })
   }
 
   // A small deal never gets an estimate. After a large one, only a slip in a small pot is certain.
   claim if result is some(named) {
-    named.is_estimate()
+    named.is_estimate(game)
       == not (is_small(game.deal) or (is_small(named.turn.pot) and is_slip(named.turn)))
   }
 
@@ -106,13 +113,13 @@ fn significance(edit solver: Solver, turn: Turn, ending: Int) -> Reason? {
   if good_moves < choices.size { :narrow_path(good_moves, choices.size) } else { none }
 }
 
-// A move is harder to find if a smaller share of the moves would do. What's certain comes before
-// any estimate.
+// A move is harder to find if a smaller share of the moves would do. A move that was solved comes
+// before any that was judged by looking ahead.
 fn Decider.is_harder_than(self, other: Decider) -> Bool {
   (:narrow_path(good, all), :narrow_path(other_good, other_all)) = (@reason, other.reason) else {
     panic("only narrow paths are compared")
   }
 
-  if @is_estimate() != other.is_estimate() { return other.is_estimate() }
+  if @is_from_lookahead() != other.is_from_lookahead() { return other.is_from_lookahead() }
   good * other_all < other_good * all
 }

@@ -34,7 +34,7 @@ test "a slip in a large pot is an estimate" {
   var game = played(sketch("5^2 5^2 5^2 " + "1. 1_9 ".repeat(10), cups: 1), [:water, scoop(0, 2)])
   while not game.is_over() { game.play(game.pot.moves()[0]) }
   decider = deciding_move(game) else panic("no deciding move")
-  expect decider.number == 1 and decider.is_estimate()
+  expect decider.number == 1 and decider.is_estimate(game)
   expect decider.reason is :slip(_, better, _) and better == scoop(0, 2)
 }
 
@@ -42,7 +42,7 @@ test "if no move stands out in a large pot, it's the one that left the pot small
   var game = Game.new(sketch("1^1 " + List.filled_by(12, at => "1_{at + 2}").join(" ")))
   while not game.is_over() { game.play(game.pot.moves()[0]) }
   decider = deciding_move(game) else panic("no deciding move")
-  expect (decider.number, decider.reason) == (1, Reason.settled) and decider.is_estimate()
+  expect (decider.number, decider.reason) == (1, Reason.settled) and decider.is_estimate(game)
 }
 
 fn slow_margin(pot: Pot) -> Int {
