@@ -1,16 +1,7 @@
 # Notes
 
 ## Open questions
-SPEC.md is a short brief, so these are decided here until the owner says otherwise.
-
-- **What is "the rest" that cold water delays?** Everything that's still in the pot. Floaters get no
-  nearer to bursting, and submerged dumplings sink a turn further. So only a scoop can be followed
-  by a burst.
-- **Whose cold water is it?** There's one jug, which the cooks share as they do the ladle.
-- **What if nothing floats?** The brief has no move for waiting, so the pot boils on until the next
-  dumpling rises.
-- **What is the last good dumpling?** The brief has it only in the title. Here it earns a bonus for
-  the cook whose scoop ends the game.
+None.
 
 ## Rules that must always hold
 1. Every dumpling is submerged, floating, served or burst, and the count never changes. One that's
@@ -28,6 +19,11 @@ SPEC.md is a short brief, so these are decided here until the owner says otherwi
 9. A game that began with 12 or fewer dumplings never speaks of an estimate.
 
 ## Other rules
+- Cold water delays everything that's still in the pot. Floaters get no nearer to bursting, and
+  submerged dumplings sink a turn further. So only a scoop can be followed by a burst.
+- There's one jug, which the cooks share as they do the ladle.
+- There's no move for waiting. If nothing floats, the pot boils on until the next dumpling rises.
+- The last good dumpling earns a bonus for the cook whose scoop ends the game.
 - A pot holds 1 to 26 dumplings, one for each letter. Pots of one size have the same mix of fillings.
 - A dumpling keeps its spot, so one that's served or burst leaves a gap that no scoop can cross.
 - The deal is the first of up to 60 shuffles in which the computer's opponent can win by 1 or 2, or
