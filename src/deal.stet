@@ -1,9 +1,9 @@
 // Fills a pot from a seed. The same seed and options always give the same pot.
 import random
-import ./computer
+import ./computer { is_small }
 import ./game { Cook }
 import ./pot { Dumpling, Filling, Pot, State, full_jug, max_dumplings }
-import ./solver { Solver }
+import ./solver { Solver, best_margin }
 
 pub type PotSize = Int where 1 <= it <= max_dumplings
 
@@ -13,7 +13,8 @@ const menu: List<Filling> = [:cabbage, :pork, :shrimp, :cabbage, :pork, :soup]
 const max_shuffles = 60
 
 // The margin is the first cook's. It's exact for a small pot, and an estimate for a larger one.
-pub data Deal { pot: Pot, margin: Int }
+pub type Deal { pub readonly pot: Pot, pub readonly margin: Int }
+  claim if is_small(@pot) { @margin == best_margin(@pot) }
 
 // Shuffles until the pot makes a close game. If the computer is one of the cooks, its opponent gets
 // a slight edge, since nobody could beat it otherwise. A tiny pot may have no such deal, and then

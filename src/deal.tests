@@ -9,6 +9,12 @@ test "a deal has every dumpling in the pot, and a full jug" {
   expect (pot.dumplings.size, pot.left(), pot.cups) == (size, size, 3)
 }
 
+test "a small deal comes with the margin of the pot that's dealt" {
+  dealt = close_deal(each(0..3), each(1..=7), each(none, some(Cook.first), some(Cook.second)))
+  var solver = Solver.new()
+  expect dealt.margin == solver.margin(dealt.pot)
+}
+
 test "with perfect play, the computer's opponent wins narrowly, and two people tie" {
   seed = each(0..4)
   var solver = Solver.new()

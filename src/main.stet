@@ -26,6 +26,14 @@ fn Options.computer_cook(self) -> Cook? {
 }
 
 fn main() -> u8 {
+  // The pot that's played is the one whose forecast was printed, for the same players.
+  claim before play(contest, names) {
+    contest.computer_cook == names.computer_cook
+      and any narration.forecast(dealt, named) returned text {
+        dealt.pot == contest.game.pot and named == names and Console.print(text) called
+      }
+  }
+
   options = cli.read<Options>("dumpling") catch e { return cli.report(e) }
   seed = options.seed else Random.below(100_000)
   names = Names { computer_cook: options.computer_cook() }

@@ -35,6 +35,20 @@ test "the computer can go first" with scenarios {
   })
 }
 
+test "the forecast has the whole margin, whoever it favors" with scenarios {
+  (arguments, forecast) = each(
+    ("-n 3 -s 1 --computer-first", "with perfect play, the computer would win by 8."),
+    ("-n 3 -s 1", "with perfect play, you would win by 8."),
+    ("-n 3 -s 1 --two-cooks", "with perfect play, Cook 1 would win by 8."),
+    ("-n 6 -s 1 --computer-first", "with perfect play, you would win by 2."),
+    ("-n 6 -s 1 --two-cooks", "perfect play ends in a tie."),
+  )
+
+  with_tool(() => {
+    expect lines_starting(output(arguments, ""), ["This pot"]) == ["This pot is solved: {forecast}"]
+  })
+}
+
 test "two people share the jug" with scenarios {
   with_tool(() => {
     text = output("-n 1 --two-cooks", "water\n".repeat(4) + "a")

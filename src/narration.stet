@@ -6,6 +6,7 @@ import ./game { Cook, Game, Turn }
 import ./picture { letter }
 import ./pot { Dumpling, Filling, Move, ladle_size, last_dumpling_bonus }
 import ./review { Decider }
+import ./solver { best_margin }
 
 pub data Names { computer_cook: Cook? }
 
@@ -43,6 +44,18 @@ pub fn rules() -> Text {
 
 // What the computer knows about the deal.
 pub fn forecast(deal: Deal, names: Names) -> Text {
+  // A small pot's forecast is just what perfect play would come to.
+  spec margin = best_margin(deal.pot)
+  claim if is_small(deal.pot) {
+    if margin > 0 {
+      result.ends_with(" {names.of(:first)} would win by {margin}.")
+    } else if margin < 0 {
+      result.ends_with(" {names.of(:second)} would win by {-margin}.")
+    } else {
+      result.ends_with(" a tie.")
+    }
+  }
+
   if not is_small(deal.pot) {
     return "This pot is too large to solve until only {max_small_pot} dumplings are left."
   }

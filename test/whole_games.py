@@ -72,15 +72,31 @@ def perfect_move(pot):
     return max(options, key=lambda name: options[name][0] - best_margin(options[name][1]))
 
 
+def is_small(pot):
+    return sum(each != GONE for each in pot[0]) <= 12
+
+
+def forecast(pot, cooks):
+    if not is_small(pot):
+        return "This pot is too large to solve until only 12 dumplings are left."
+    margin = best_margin(pot)
+    if margin == 0:
+        return "This pot is solved: perfect play ends in a tie."
+    return f"This pot is solved: with perfect play, {cooks[margin < 0]} would win by {abs(margin)}."
+
+
 def play(size, seed, choose, *options):
     """Plays a game, checks each picture against the rules, and returns the lines and our lead."""
     command = [os.environ["PROGRAM"], "-n", str(size), "-s", str(seed), *options]
+    cooks = ["the computer", "you"] if "--computer-first" in options else ["you", "the computer"]
     lines, pot, scores = [], None, {"You": 0, "The computer": 0}
     with subprocess.Popen(command, stdin=subprocess.PIPE, stdout=subprocess.PIPE, text=True) as game:
         for line in game.stdout:
             lines.append(line.rstrip("\n"))
             if line.startswith("Score:"):
-                pot = pot or read_picture(lines, size)
+                if not pot:
+                    pot = read_picture(lines, size)
+                    assert forecast(pot, cooks) in lines, (command, lines[-14:])
                 assert read_picture(lines, size) == pot, (command, lines[-12:])
                 assert all(re.search(rf"{who.lower()} {n}\b", line) for who, n in scores.items())
             elif line == "Your move?\n":
@@ -96,6 +112,12 @@ def play(size, seed, choose, *options):
 for seed, options in [(1, []), (2, []), (3, ["--computer-first"])]:
     text, lead = play(12, seed, perfect_move, *options)
     assert lead == 2 and "you would win by 2" in text and "announces" not in text, text
+
+# A tiny pot has no close deal, so its forecast can be a wide margin.
+for size in range(1, 8):
+    for options in [[], ["--computer-first"]]:
+        text, lead = play(size, 1, perfect_move, *options)
+        assert f"{'you' if lead > 0 else 'the computer'} would win by {abs(lead)}." in text, text
 
 # Against careless play, it announces margins and keeps to them, in small pots and large ones.
 rng = random.Random(1)
