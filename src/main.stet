@@ -59,7 +59,17 @@ fn main() -> u8 {
 
 // Plays until the game is over, or a person leaves.
 fn play(edit contest: Contest, names: Names) {
+  // By the time a person is asked to move, every margin that the computer guaranteed is printed.
+  claim before ask(_, _) { is_every_margin_printed() }
+
+  // It announces no margin but the one that it has just guaranteed.
+  claim before narration.announcement(margin) {
+    last Contest.play_computer(_) returned announced and announced == margin
+  }
+
   while not contest.game.is_over() {
+    invariant contest.game.is_over() or is_every_margin_printed()
+
     show(contest.game, names)
     var announced: Int? = none
     if contest.is_computers_turn() {
@@ -73,6 +83,16 @@ fn play(edit contest: Contest, names: Names) {
     Console.print("\nTurn {contest.game.history.size}. {narration.account(turn, names)}")
     if announced is some(margin) and not contest.game.is_over() {
       Console.print(narration.announcement(margin))
+    }
+  }
+}
+
+spec fn is_every_margin_printed() -> Bool {
+  every Contest.play_computer(_) returned announced {
+    if announced is some(margin) {
+      any narration.announcement(said) returned text {
+        said == margin and Console.print(text) called
+      }
     }
   }
 }

@@ -29,6 +29,22 @@ test "a game against the computer" with scenarios {
   })
 }
 
+test "the computer announces again when its margin grows, and only then" with scenarios {
+  with_tool(() => {
+    expect lines_starting(output("-n 9 -s 1", "a\nb\nc\n"), ["Turn ", "The computer"]) == [
+      "Turn 1. You scooped a for 1 point.",
+      "Turn 2. The computer scooped d-f for 11 points.",
+      "The computer announces: \"I will finish at least 8 points ahead.\"",
+      "Turn 3. You scooped b for 1 point.",
+      "Turn 4. The computer scooped h-i for 4 points.",
+      "The computer announces: \"I will finish at least 12 points ahead.\"",
+      "Turn 5. You scooped c for 2 points.",
+      "Turn 6. The computer scooped g for 1 point.",
+      "The computer won, 18 to 4.",
+    ]
+  })
+}
+
 test "the computer can go first" with scenarios {
   with_tool(() => {
     expect output("-n 1 --computer-first", "").contains("The computer won, 3 to 0.")

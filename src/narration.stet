@@ -108,6 +108,8 @@ fn worth(dumpling: Dumpling) -> Int { dumpling.filling.points }
 fn points(count: Int) -> Text { count.with_noun("point", "points") }
 
 pub fn announcement(margin: Int) -> Text {
+  claim result.ends_with(" at least {margin.with_noun("point", "points")} ahead.\"")
+
   "The computer announces: \"I will finish at least {points(margin)} ahead.\""
 }
 

@@ -1,5 +1,6 @@
 #!/usr/bin/env python3
 """Plays the built program, $PROGRAM, knowing only the printed rules and the first picture."""
+import collections
 import functools
 import os
 import random
@@ -11,6 +12,9 @@ GONE = (0, 0)
 
 # A pot is its dumplings and its cups. A dumpling is its points and a timer, which is the turns
 # until it bursts, or else minus the turns until it rises.
+
+# A move that was made, with the pot and the lead as that cook found them.
+Turn = collections.namedtuple("Turn", "cook pot lead move")
 
 
 def read_picture(lines, size):
@@ -67,9 +71,13 @@ def best_margin(pot):
     return max((gain - best_margin(rest) for gain, rest in moves(pot).values()), default=0)
 
 
+def margin_of(pot, move):
+    gain, rest = moves(pot)[move]
+    return gain - best_margin(rest)
+
+
 def perfect_move(pot):
-    options = moves(pot)
-    return max(options, key=lambda name: options[name][0] - best_margin(options[name][1]))
+    return max(moves(pot), key=lambda move: margin_of(pot, move))
 
 
 def is_small(pot):
@@ -85,27 +93,48 @@ def forecast(pot, cooks):
     return f"This pot is solved: with perfect play, {cooks[margin < 0]} would win by {abs(margin)}."
 
 
+def announcements(turns):
+    """Lists each turn that's owed an announcement, by its number, with what the computer says."""
+    owed, promised = [], 0
+    for number, turn in enumerate(turns, 1):
+        if turn.cook == "the computer" and is_small(turn.pot):
+            margin = turn.lead + best_margin(turn.pot)
+            assert turn.lead + margin_of(turn.pot, turn.move) == margin, turn
+            if margin > promised and number < len(turns):
+                promised = margin
+                points = "1 point" if margin == 1 else f"{margin} points"
+                owed.append((number, f'The computer announces: "I will finish at least {points} ahead."'))
+    return owed
+
+
 def play(size, seed, choose, *options):
-    """Plays a game, checks each picture against the rules, and returns the lines and our lead."""
+    """Plays a game, checks what's printed against the rules, and returns that and our lead."""
     command = [os.environ["PROGRAM"], "-n", str(size), "-s", str(seed), *options]
     cooks = ["the computer", "you"] if "--computer-first" in options else ["you", "the computer"]
-    lines, pot, scores = [], None, {"You": 0, "The computer": 0}
+    lines, pot, scores, turns, announced = [], None, dict.fromkeys(cooks, 0), [], []
     with subprocess.Popen(command, stdin=subprocess.PIPE, stdout=subprocess.PIPE, text=True) as game:
         for line in game.stdout:
-            lines.append(line.rstrip("\n"))
+            line = line.rstrip("\n")
+            lines.append(line)
+            cook, other = cooks[len(turns) % 2], cooks[1 - len(turns) % 2]
             if line.startswith("Score:"):
                 if not pot:
                     pot = read_picture(lines, size)
                     assert forecast(pot, cooks) in lines, (command, lines[-14:])
                 assert read_picture(lines, size) == pot, (command, lines[-12:])
-                assert all(re.search(rf"{who.lower()} {n}\b", line) for who, n in scores.items())
-            elif line == "Your move?\n":
+                assert line == "Score: " + ", ".join(f"{who} {scores[who]}" for who in cooks), command
+            elif line == "Your move?":
                 print(choose(pot), file=game.stdin, flush=True)
-            elif turn := re.match(r"Turn \d+\. (.*) (?:scooped (\S+)|poured)", line):
-                gain, pot = moves(pot)[turn[2] or "water"]
-                scores[turn[1]] += gain
+            elif told := re.match(r"Turn (\d+)\. (.*) (?:scooped (\S+)|poured)", line):
+                assert (int(told[1]), told[2].lower()) == (len(turns) + 1, cook.lower()), command
+                turns.append(Turn(cook, pot, scores[cook] - scores[other], told[3] or "water"))
+                gain, pot = moves(pot)[turns[-1].move]
+                scores[cook] += gain
+            elif "announces" in line:
+                announced.append((len(turns), line))
     assert game.returncode == 0 and not moves(pot), command
-    return "\n".join(lines), scores["You"] - scores["The computer"]
+    assert announced == announcements(turns), (command, announced)
+    return "\n".join(lines), scores["you"] - scores["the computer"]
 
 
 # Perfect play beats the computer by just the margin that it forecast.
@@ -120,7 +149,7 @@ for size in range(1, 8):
         assert f"{'you' if lead > 0 else 'the computer'} would win by {abs(lead)}." in text, text
 
 # Against careless play, it announces margins and keeps to them, in small pots and large ones.
-rng = random.Random(1)
+rng, most_announced = random.Random(1), 0
 for size in [8, 12, 13, 16, 17, 21, 26]:
     announced = []
     for seed in range(3):
@@ -128,4 +157,6 @@ for size in [8, 12, 13, 16, 17, 21, 26]:
         margins = [int(margin) for margin in re.findall(r"at least (\d+)", text)]
         assert all(-lead >= margin for margin in margins), text
         announced += margins
+        most_announced = max(most_announced, len(margins))
     assert announced, size
+assert most_announced >= 3
