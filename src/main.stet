@@ -34,6 +34,13 @@ fn main() -> u8 {
       }
   }
 
+  // The ending that's printed is about the move that was found in that game.
+  claim before narration.post_mortem(game, decider, _) {
+    last review.deciding_move(reviewed) returned found and reviewed == game and found == decider
+  }
+
+  claim after narration.post_mortem(_, _, _) returned text { Console.print("\n{text}") called }
+
   options = cli.read<Options>("dumpling") catch e { return cli.report(e) }
   seed = options.seed else Random.below(100_000)
   names = Names { computer_cook: options.computer_cook() }

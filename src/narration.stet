@@ -121,6 +121,13 @@ pub fn outcome(game: Game, names: Names) -> Text {
 
 // Names the deciding move, and shows the pot as that cook found it.
 pub fn post_mortem(game: Game, decider: Decider?, names: Names) -> Text {
+  claim if decider is some(found) {
+    result.starts_with(
+      "The move that decided it: turn {found.number}, when {names.of(found.turn.cook)} "
+        + "{action(found.turn.move)}.\n\n{picture.draw(found.turn.pot)}\n\n"
+    )
+  }
+
   found = decider else return "No move decided it: the deal did."
   turn = found.turn
   reason = match found.reason {

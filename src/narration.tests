@@ -49,6 +49,24 @@ test "a slip is shown beside the better move, with the pot as it was" {
   ]
 }
 
+test "the ending draws the pot as it stood on the deciding turn" (
+  layout: Layout,
+  cups: Cups,
+  choices: [u8; 10],
+) {
+  var game = Game.new(laid_out(layout, cups)), pictures = List<Text>()
+  for choice in choices {
+    if game.is_over() { break }
+    pictures.push(picture.draw(game.pot))
+    game.play(pick(game.pot, choice))
+  }
+
+  decider = review.deciding_move(game) else return
+  lines = post_mortem(game, decider, Names { computer_cook: none }).lines()
+  expect lines[0].starts_with("The move that decided it: turn {decider.number},")
+  expect lines[2..12].join("\n") == pictures[decider.number - 1]
+}
+
 test "a clean win names the move that kept it" {
   expect post_mortem_lines("5^2", [])
     .has("Of 2 possible moves, it was the only one that kept the win.")

@@ -107,6 +107,17 @@ def announcements(turns):
     return owed
 
 
+def check_ending(lines, turns):
+    """Checks the lines that follow the last score."""
+    if lines[2:] == ["No move decided it: the deal did."]:
+        return
+    number = int(re.match(r"The move that decided it: turn (\d+),", lines[2])[1])
+    turn = turns[number - 1]
+    deed = "poured cold water" if turn.move == "water" else f"scooped {turn.move}"
+    assert lines[2].endswith(f", when {turn.cook} {deed}."), lines
+    assert read_picture(lines, len(turn.pot[0])) == turn.pot, lines
+
+
 def play(size, seed, choose, *options):
     """Plays a game, checks what's printed against the rules, and returns that and our lead."""
     command = [os.environ["PROGRAM"], "-n", str(size), "-s", str(seed), *options]
@@ -134,6 +145,8 @@ def play(size, seed, choose, *options):
                 announced.append((len(turns), line))
     assert game.returncode == 0 and not moves(pot), command
     assert announced == announcements(turns), (command, announced)
+    last_score = max(at for at, line in enumerate(lines) if line.startswith("Score:"))
+    check_ending(lines[last_score + 1:], turns)
     return "\n".join(lines), scores["you"] - scores["the computer"]
 
 
