@@ -111,6 +111,7 @@ pub fn Pot.allows(self, move: Move) -> Bool {
 
 pub fn Pot.moves(self) -> List<Move> {
   claim every move: Move { result.has(move) == @allows(move) }
+  claim every move in result { result.count_of(move) == 1 }
   claim result.is_empty() == @is_empty()
 
   var moves = List<Move>()

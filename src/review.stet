@@ -1,6 +1,6 @@
 // Looks back over a finished game for the move that decided it.
 import ./computer { is_small }
-import ./game { Game, Turn }
+import ./game { Cook, Game, Turn }
 import ./pot { Move }
 import ./solver { Solver, best_margin, margin_of, no_move_beats_the_best, some_move_is_the_best }
 
@@ -29,6 +29,39 @@ spec fn is_slip(turn: Turn) -> Bool {
       < (turn.lead + best_margin(turn.pot)).sign()
 }
 
+// The cook's final lead, if they make this move and both play their best afterward.
+spec fn lead_after(turn: Turn, move: Move) -> Int {
+  if turn.pot.allows(move) { turn.lead + margin_of(turn.pot, move) } else { 0 }
+}
+
+// This is 1 if the cook won the game, 0 if they tied and -1 if they lost.
+spec fn ending_of(game: Game, cook: Cook) -> Int {
+  (game.score(cook) - game.score(cook.other())).sign()
+}
+
+// How many of the cook's moves would have come to the best result that they could have had.
+spec fn good_moves_of(turn: Turn) -> Int {
+  best = turn.lead + best_margin(turn.pot)
+  turn.pot.moves().count(move => lead_after(turn, move).sign() == best.sign())
+}
+
+// Whether all that the reason says about the turn is so, by perfect play.
+spec fn Reason.is_true_of(self, turn: Turn) -> Bool {
+  match self {
+    :slip(margin, better, better_margin) => is_slip(turn)
+      and margin == lead_after(turn, turn.move)
+      and turn.pot.allows(better)
+      and better_margin == lead_after(turn, better)
+      and better_margin == turn.lead + best_margin(turn.pot)
+    :narrow_path(good_moves, all_moves) => not is_slip(turn)
+      and lead_after(turn, turn.move) >= 0
+      and good_moves == good_moves_of(turn)
+      and all_moves == turn.pot.moves().size
+      and 0 < good_moves < all_moves
+    :settled => false
+  }
+}
+
 // Whether nobody slipped after the first `count` turns.
 spec fn has_no_slip_after(game: Game, count: Int) -> Bool {
   every at, turn in game.history {
@@ -54,6 +87,12 @@ pub fn deciding_move(game: Game) -> Decider? {
       == not (is_small(game.deal) or (is_small(named.turn.pot) and is_slip(named.turn)))
   }
 
+  // In a small pot the reason's margins and counts are exact, and it's about the actual result.
+  claim if result is some(named) and is_small(named.turn.pot) {
+    named.reason.is_true_of(named.turn)
+      and lead_after(named.turn, named.turn.move).sign() == ending_of(game, named.turn.cook)
+  }
+
   // The deal is only given the credit if it was small, and nobody slipped.
   claim if result is none { is_small(game.deal) and has_no_slip_after(game, 0) }
 
@@ -62,14 +101,16 @@ pub fn deciding_move(game: Game) -> Decider? {
     invariant if hardest is some(named) {
       game.history.get(named.number - 1) == named.turn
         and named.reason is :narrow_path(_, _)
-        and not (is_small(named.turn.pot) and is_slip(named.turn))
+        and if is_small(named.turn.pot) {
+          named.reason.is_true_of(named.turn)
+            and lead_after(named.turn, named.turn.move).sign() == ending_of(game, named.turn.cook)
+        }
     }
 
     // For as long as the pots are small, the result was already what it came to be.
     invariant if game.history.get(at) is some(next) and is_small(next.pot) {
       has_no_slip_after(game, at)
-        and (next.lead + best_margin(next.pot)).sign()
-          == (game.score(next.cook) - game.score(next.cook.other())).sign()
+        and (next.lead + best_margin(next.pot)).sign() == ending_of(game, next.cook)
     }
 
     proof no_move_beats_the_best(turn.pot, turn.move)
@@ -94,6 +135,10 @@ fn significance(edit solver: Solver, turn: Turn, ending: Int) -> Reason? {
   proved require turn.pot.allows(turn.move)
   claim if is_small(turn.pot) and (turn.lead + margin_of(turn.pot, turn.move)).sign() == ending {
     (result is some(:slip(_, _, _))) == is_slip(turn)
+  }
+
+  claim if is_small(turn.pot) and result is some(reason) {
+    reason.is_true_of(turn) and lead_after(turn, turn.move).sign() == ending
   }
 
   margin = turn.lead + computer.rate(edit solver, turn.pot, turn.move).margin

@@ -74,3 +74,33 @@ test "the slip that's named is the last move that changed the favorite" (
   slip = if decider is some(found) and found.reason is :slip(_, _, _) { found.number } else { none }
   expect slip == last_change
 }
+
+// The cook's final lead after each move that they had, by playing out every game.
+fn leads(turn: Turn) -> List<(Move, Int)> {
+  turn.pot.moves().map(move => {
+    (move, turn.lead + turn.pot.gain(move) - slow_margin(turn.pot.after(move)))
+  })
+}
+
+fn slow_reason(turn: Turn) -> Reason? {
+  options = leads(turn)
+  (_, margin) = options.first_where(option => option.0 == turn.move) else panic("an illegal move")
+  (better, better_margin) = options.max_by(option => option.1) else panic("no move")
+  if margin.sign() < better_margin.sign() { return :slip(margin, better, better_margin) }
+  good_moves = options.count(option => option.1.sign() == margin.sign())
+  if good_moves < options.size { :narrow_path(good_moves, options.size) } else { none }
+}
+
+test "the margins, the better move and the counts are those of playing out every game" (
+  layout: ShortLayout,
+  cups: Cups,
+  choices: [u8; 8],
+) {
+  var game = Game.new(laid_out(layout, cups))
+  for choice in choices {
+    if not game.is_over() { game.play(pick(game.pot, choice)) }
+  }
+
+  decider = deciding_move(game) else return
+  expect decider.reason == slow_reason(game.history[decider.number - 1])
+}

@@ -107,6 +107,38 @@ def announcements(turns):
     return owed
 
 
+def sign(number):
+    return (number > 0) - (number < 0)
+
+
+def leads(turn):
+    """Maps each move that the cook had to their final lead, with perfect play afterward."""
+    return {move: turn.lead + margin_of(turn.pot, move) for move in moves(turn.pot)}
+
+
+def is_slip(turn):
+    return sign(leads(turn)[turn.move]) < sign(max(leads(turn).values()))
+
+
+def good_moves(turn):
+    return sum(sign(lead) == sign(leads(turn)[turn.move]) for lead in leads(turn).values())
+
+
+def result(lead):
+    return f"a win by {lead}" if lead > 0 else f"a loss by {-lead}" if lead < 0 else "a tie"
+
+
+def reason(turn):
+    """Says why a turn in a small pot mattered."""
+    lead, better = leads(turn)[turn.move], perfect_move(turn.pot)
+    if is_slip(turn):
+        other = "cold water" if better == "water" else f"scooping {better}"
+        return f"That led to {result(lead)}, while {other} led to {result(leads(turn)[better])}."
+    which = "the only one" if good_moves(turn) == 1 else f"one of just {good_moves(turn)}"
+    kept = "kept the win" if lead > 0 else "held the tie"
+    return f"Of {len(moves(turn.pot))} possible moves, it was {which} that {kept}."
+
+
 def check_ending(lines, turns):
     """Checks the lines that follow the last score."""
     if lines[2:] == ["No move decided it: the deal did."]:
@@ -116,6 +148,8 @@ def check_ending(lines, turns):
     deed = "poured cold water" if turn.move == "water" else f"scooped {turn.move}"
     assert lines[2].endswith(f", when {turn.cook} {deed}."), lines
     assert read_picture(lines, len(turn.pot[0])) == turn.pot, lines
+    if is_small(turn.pot):
+        assert lines[15:17] == [reason(turn), "That's with perfect play by both cooks afterward."], lines
 
 
 def play(size, seed, choose, *options):
