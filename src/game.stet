@@ -47,6 +47,10 @@ pub type Game {
     last.leads_to(@to_move, @pot, @score(@to_move) - @score(@to_move.other()))
   }
   claim @pot.left() <= @deal.left(), every turn in @history { turn.pot.left() <= @deal.left() }
+  claim every at, turn in @history {
+    @pot.left() <= turn.pot.left()
+      and every earlier in 0..at { turn.pot.left() <= @history[earlier].pot.left() }
+  }
 
 pub fn Game.new(deal: Pot) -> Game { Game { deal, pot: deal } }
 

@@ -69,6 +69,25 @@ spec fn has_no_slip_after(game: Game, count: Int) -> Bool {
   }
 }
 
+// Whether the pot was small, and some move would have given away the cook's result.
+spec fn had_choice(turn: Turn) -> Bool {
+  is_small(turn.pot) and good_moves_of(turn) < turn.pot.moves().size
+}
+
+// Whether the move that's named had the smallest share of good moves among the turns after the
+// first `count` that had a choice, and is the last with that share.
+spec fn is_hardest_after(game: Game, count: Int, decider: Decider?) -> Bool {
+  every at, turn in game.history {
+    if at >= count and had_choice(turn) {
+      decider is some(named)
+        and is_small(named.turn.pot)
+        and named.reason is :narrow_path(good, all)
+        and good * turn.pot.moves().size <= good_moves_of(turn) * all
+        and (at < named.number or good * turn.pot.moves().size < good_moves_of(turn) * all)
+    }
+  }
+}
+
 // The last slip decided the game, since the result never changed again. If nobody slipped, it was
 // the move that was hardest to find. Returns none if the deal was small, and no turn had a choice
 // that mattered.
@@ -93,6 +112,21 @@ pub fn deciding_move(game: Game) -> Decider? {
       and lead_after(named.turn, named.turn.move).sign() == ending_of(game, named.turn.cook)
   }
 
+  // No slip in a small pot is passed over, unless for a later one.
+  claim every at, turn in game.history {
+    if is_small(turn.pot) and is_slip(turn) {
+      result is some(named)
+        and named.number > at
+        and not named.is_estimate(game)
+        and is_slip(named.turn)
+    }
+  }
+
+  // Unless a slip is named, it's the hardest choice that anyone had in a small pot, if there was
+  // one.
+  claim (result is some(named) and named.reason is :slip(_, _, _))
+    or is_hardest_after(game, 0, result)
+
   // The deal is only given the credit if it was small, and nobody slipped.
   claim if result is none { is_small(game.deal) and has_no_slip_after(game, 0) }
 
@@ -112,6 +146,13 @@ pub fn deciding_move(game: Game) -> Decider? {
       has_no_slip_after(game, at)
         and (next.lead + best_margin(next.pot)).sign() == ending_of(game, next.cook)
     }
+
+    invariant every later in at..game.history.size {
+      if is_small(game.history[later].pot) { not is_slip(game.history[later]) }
+    }
+
+    invariant is_hardest_after(game, at, hardest)
+    invariant if hardest is some(named) { named.number > at }
 
     proof no_move_beats_the_best(turn.pot, turn.move)
     reason = significance(edit solver, turn, game.lead(turn.cook).sign()) else continue
@@ -140,6 +181,8 @@ fn significance(edit solver: Solver, turn: Turn, ending: Int) -> Reason? {
   claim if is_small(turn.pot) and result is some(reason) {
     reason.is_true_of(turn) and lead_after(turn, turn.move).sign() == ending
   }
+
+  claim if had_choice(turn) and lead_after(turn, turn.move).sign() == ending { result is not none }
 
   margin = turn.lead + computer.rate(edit solver, turn.pot, turn.move).margin
   if margin.sign() != ending { return none }

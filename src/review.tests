@@ -104,3 +104,30 @@ test "the margins, the better move and the counts are those of playing out every
   decider = deciding_move(game) else return
   expect decider.reason == slow_reason(game.history[decider.number - 1])
 }
+
+test "if nobody slipped, it's the last of the moves with the smallest share of good ones" (
+  layout: ShortLayout,
+  cups: Cups,
+  choices: [u8; 8],
+) {
+  var game = Game.new(laid_out(layout, cups)), hardest: Int? = none, smallest_share = 1.0
+  for choice in choices {
+    if game.is_over() { break }
+    safe = game.pot.moves().filter(move => {
+      var next = copy game
+      next.play(move)
+      favorite(next) == favorite(game)
+    })
+
+    share = F64(safe.size) / F64(game.pot.moves().size)
+    game.play(safe[Int(choice) % safe.size])
+    if share < 1.0 and share <= smallest_share {
+      hardest = game.history.size
+      smallest_share = share
+    }
+  }
+
+  decider = deciding_move(game)
+  expect decider?.number == hardest
+  if decider is some(found) { expect found.reason == slow_reason(found.turn) }
+}

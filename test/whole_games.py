@@ -6,9 +6,13 @@ import os
 import random
 import re
 import subprocess
+from fractions import Fraction
 
 FLOATS_FOR = {1: 4, 2: 3, 3: 2, 5: 2}
 GONE = (0, 0)
+SOLVED = "That's with perfect play by both cooks afterward."
+BEGAN_LARGE = "That this move decided it is an estimate: the pot began too large to solve."
+LOOKED_AHEAD = "That's an estimate from looking ahead, since the pot was too large to solve."
 
 # A pot is its dumplings and its cups. A dumpling is its points and a timer, which is the turns
 # until it bursts, or else minus the turns until it rises.
@@ -99,7 +103,7 @@ def announcements(turns):
     for number, turn in enumerate(turns, 1):
         if turn.cook == "the computer" and is_small(turn.pot):
             margin = turn.lead + best_margin(turn.pot)
-            assert turn.lead + margin_of(turn.pot, turn.move) == margin, turn
+            assert turn.move == perfect_move(turn.pot), turn
             if margin > promised and number < len(turns):
                 promised = margin
                 points = "1 point" if margin == 1 else f"{margin} points"
@@ -139,17 +143,34 @@ def reason(turn):
     return f"Of {len(moves(turn.pot))} possible moves, it was {which} that {kept}."
 
 
+def deciding_number(turns):
+    """Finds the last slip in a small pot, or else the last of the hardest choices in one."""
+    solved = [(number, turn) for number, turn in enumerate(turns, 1) if is_small(turn.pot)]
+    if slips := [number for number, turn in solved if is_slip(turn)]:
+        return slips[-1]
+    shares = {number: Fraction(good_moves(turn), len(moves(turn.pot))) for number, turn in solved}
+    return min((number for number in reversed(shares) if shares[number] < 1), key=shares.get, default=None)
+
+
 def check_ending(lines, turns):
     """Checks the lines that follow the last score."""
-    if lines[2:] == ["No move decided it: the deal did."]:
+    decider = deciding_number(turns)
+    if decider is None and is_small(turns[0].pot):
+        assert lines[2:] == ["No move decided it: the deal did."], lines
         return
     number = int(re.match(r"The move that decided it: turn (\d+),", lines[2])[1])
     turn = turns[number - 1]
     deed = "poured cold water" if turn.move == "water" else f"scooped {turn.move}"
     assert lines[2].endswith(f", when {turn.cook} {deed}."), lines
     assert read_picture(lines, len(turn.pot[0])) == turn.pot, lines
+    is_certain = is_small(turns[0].pot) or (decider and is_slip(turns[decider - 1]))
     if is_small(turn.pot):
-        assert lines[15:17] == [reason(turn), "That's with perfect play by both cooks afterward."], lines
+        basis = [SOLVED] if is_certain else [SOLVED, BEGAN_LARGE]
+        assert number == decider and lines[15:] == [reason(turn), *basis], lines
+    else:
+        # Only a slip that looking ahead found comes before a choice that was solved.
+        assert not is_certain and lines[16:] == [LOOKED_AHEAD], lines
+        assert decider is None or lines[15].startswith("That led to"), lines
 
 
 def play(size, seed, choose, *options):
