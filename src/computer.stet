@@ -1,5 +1,5 @@
 // How the computer judges a move: exactly in a small pot, and by looking ahead in a larger one.
-import ./lookahead
+import ./lookahead { margin_ahead }
 import ./pot { Move, Pot }
 import ./solver { Choice, Solver, best_margin, margin_of }
 
@@ -13,6 +13,7 @@ pub fn rate(edit solver: Solver, pot: Pot, move: Move) -> Choice {
   proved require pot.allows(move)
   claim result.move == move
   claim if is_small(pot) { result.margin == margin_of(pot, move) }
+  claim if not is_small(pot) { result.margin == margin_ahead(pot, move, 8) }
 
   if is_small(pot) { solver.rate(pot, move) } else { lookahead.rate(pot, move) }
 }
@@ -22,6 +23,12 @@ pub fn best_move(edit solver: Solver, pot: Pot) -> Choice {
   claim pot.allows(result.move)
   claim if is_small(pot) {
     result.margin == margin_of(pot, result.move) and result.margin == best_margin(pot)
+  }
+
+  // In a larger pot, no move does better over the eight turns that README.md promises.
+  claim if not is_small(pot) {
+    result.margin == margin_ahead(pot, result.move, 8)
+      and every move in pot.moves() { margin_ahead(pot, move, 8) <= result.margin }
   }
 
   if is_small(pot) { return solver.best_move(pot) }

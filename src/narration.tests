@@ -1,5 +1,5 @@
-import ./pot { Cups, Pot }
-import ./sketch { Layout, laid_out, pick, scoop, sketch }
+import ./pot { Cups }
+import ./sketch { Layout, laid_out, padded, pick, scoop, sketch }
 import ./solver { Solver }
 
 test "a scoop's account has what it served, stirred up and burst" {
@@ -83,16 +83,6 @@ test "a game without a deciding move says so" {
   game.play(scoop(0, 0))
   expect post_mortem(game, none, Names { computer_cook: none })
     == "No move decided it: the deal did."
-}
-
-// Fills up a layout with dumplings that rise late and one by one, so that it's quick to solve.
-fn padded(layout: Layout, size: Int, cups: Cups) -> Pot {
-  late = List.filled_by(size - layout.size, at => Dumpling {
-    filling: Filling.all[at % Filling.all.size],
-    state: :submerged(at + 8),
-  })
-
-  Pot.new(laid_out(layout, cups).dumplings + late, cups)
 }
 
 test "a move that was solved is still an estimate if it only kept the result of a large pot" {

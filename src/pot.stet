@@ -174,9 +174,18 @@ pub fn Pot.tally(self) -> Int {
   @dumplings.sum(dumpling => dumpling.worth()) + if @is_empty() { last_dumpling_bonus } else { 0 }
 }
 
+// The most that the cooks can still score or pay between them.
+pub spec fn Pot.at_stake(self) -> Int {
+  claim 0 <= result <= 132
+
+  @dumplings.sum(dumpling => if dumpling.is_in_pot() { dumpling.filling.points } else { 0 })
+    + if @is_empty() { 0 } else { last_dumpling_bonus }
+}
+
 // What the move adds to the score of the cook who makes it.
 pub fn Pot.gain(self, move: Move) -> Int {
   require @allows(move)
+  claim result.abs() <= @at_stake() - @after(move).at_stake()
   claim if move is :water { result == 0 }
   claim if move is :scoop(run) {
     result

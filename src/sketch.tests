@@ -34,6 +34,16 @@ pub fn laid_out(layout: Layout, cups: Cups) -> Pot {
   Pot.new(dumplings, cups)
 }
 
+// Fills up a layout with dumplings that rise late and one by one, so that it's quick to solve.
+pub fn padded(layout: Layout, size: Int, cups: Cups) -> Pot {
+  late = List.filled_by(size - layout.size, at => Dumpling {
+    filling: Filling.all[at % Filling.all.size],
+    state: :submerged(at + 8),
+  })
+
+  Pot.new(laid_out(layout, cups).dumplings + late, cups)
+}
+
 // Picks a legal move by a generated number.
 pub fn pick(pot: Pot, choice: u8) -> Move {
   moves = pot.moves()
