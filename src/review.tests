@@ -1,5 +1,6 @@
+import ./lookahead
 import ./pot { Cups, Pot }
-import ./sketch { Layout, laid_out, pick, scoop, sketch }
+import ./sketch { Layout, laid_out, padded, pick, scoop, sketch }
 
 fn played(pot: Pot, moves: [Move]) -> Game {
   var game = Game.new(pot)
@@ -82,9 +83,10 @@ fn leads(turn: Turn) -> List<(Move, Int)> {
   })
 }
 
-fn slow_reason(turn: Turn) -> Reason? {
-  options = leads(turn)
-  (_, margin) = options.first_where(option => option.0 == turn.move) else panic("an illegal move")
+fn slow_reason(turn: Turn) -> Reason? { reason_among(leads(turn), turn.move) }
+
+fn reason_among(options: [(Move, Int)], move: Move) -> Reason? {
+  (_, margin) = options.first_where(option => option.0 == move) else panic("an illegal move")
   (better, better_margin) = options.max_by(option => option.1) else panic("no move")
   if margin.sign() < better_margin.sign() { return :slip(margin, better, better_margin) }
   good_moves = options.count(option => option.1.sign() == margin.sign())
@@ -130,4 +132,61 @@ test "if nobody slipped, it's the last of the moves with the smallest share of g
   decider = deciding_move(game)
   expect decider?.number == hardest
   if decider is some(found) { expect found.reason == slow_reason(found.turn) }
+}
+
+// The reason for a turn in a large pot, if looking ahead saw the result that the game came to.
+fn reason_seen_ahead(game: Game, turn: Turn) -> Reason? {
+  if turn.pot.left() <= 12 { return none }
+  options = turn.pot.moves().map(move => (move, turn.lead + lookahead.rate(turn.pot, move).margin))
+  if not options.any(
+    ((move, lead)) => move == turn.move and lead.sign() == game.lead(turn.cook).sign()
+  ) {
+    return none
+  }
+
+  reason_among(options, turn.move)
+}
+
+fn share(reason: Reason?) -> F64 {
+  if reason is some(:narrow_path(good, all)) { F64(good) / F64(all) } else { 1.0 }
+}
+
+// After the first few moves both cooks play perfectly, so that the large pot often decides the
+// game.
+test "looking ahead names its last slip, or else its hardest move if no small pot had a choice" (
+  layout: Layout,
+  cups: Cups,
+  choices: [u8; 7],
+) {
+  var game = Game.new(padded(layout, 16, cups)), solver = Solver.new(), had_small_choice = false
+  for choice in choices {
+    if game.pot.left() > 12 { game.play(pick(game.pot, choice)) }
+  }
+
+  large_turns = game.history.size
+  while not game.is_over() {
+    lead = game.lead(game.to_move)
+    best = solver.best_move(game.pot)
+    if game.pot.moves().any(
+      move => (lead + solver.rate(game.pot, move).margin).sign() != (lead + best.margin).sign()
+    ) {
+      had_small_choice = true
+    }
+
+    game.play(best.move)
+  }
+
+  reasons = game.history.map(turn => reason_seen_ahead(game, turn))
+  smallest_share = reasons.map(reason => share(reason)).min() else 1.0
+  decider = deciding_move(game) else panic("a large pot always has a deciding move")
+  if reasons.find_last_where(reason => reason is some(:slip(_, _, _))) is some(at) {
+    expect decider.number == at + 1 and decider.reason == reasons[at]
+  } else if had_small_choice {
+    expect decider.number > large_turns and decider.reason is :narrow_path(_, _)
+  } else if smallest_share < 1.0 {
+    expect decider.number - 1 == reasons.find_last_where(reason => share(reason) == smallest_share)
+    expect decider.reason == reasons[decider.number - 1]
+  } else {
+    expect (decider.number, decider.reason) == (large_turns, Reason.settled)
+  }
 }
