@@ -10,6 +10,12 @@ from fractions import Fraction
 
 FLOATS_FOR = {1: 4, 2: 3, 3: 2, 5: 2}
 GONE = (0, 0)
+FILLINGS = {1: "cabbage", 2: "pork", 3: "shrimp", 5: "soup"}
+COOKS = {
+    (): ["you", "the computer"],
+    ("--computer-first",): ["the computer", "you"],
+    ("--two-cooks",): ["Cook 1", "Cook 2"],
+}
 SOLVED = "That's with perfect play by both cooks afterward."
 BEGAN_LARGE = "That this move decided it is an estimate: the pot began too large to solve."
 LOOKED_AHEAD = "That's an estimate from looking ahead, since the pot was too large to solve."
@@ -97,6 +103,37 @@ def forecast(pot, cooks):
     return f"This pot is solved: with perfect play, {cooks[margin < 0]} would win by {abs(margin)}."
 
 
+def capitalized(cook):
+    return cook[0].upper() + cook[1:]
+
+
+def in_words(points):
+    return "1 point" if points == 1 else f"{points} points"
+
+
+def account(number, turn):
+    """Gives the lines that tell what a turn did."""
+    start = f"Turn {number}. {capitalized(turn.cook)}"
+    if turn.move == "water":
+        yield f"{start} poured cold water. The pot settles, and the submerged sink."
+        return
+    dumplings, first, last = turn.pot[0], ord(turn.move[0]) - 97, ord(turn.move[-1]) - 97
+    yield f"{start} scooped {turn.move} for {in_words(sum(p for p, _ in dumplings[first:last + 1]))}."
+    for spot, (points, timer) in enumerate(dumplings):
+        named = f"{FILLINGS.get(points)} dumpling at {chr(97 + spot)}"
+        if timer == 1 and not first <= spot <= last:
+            yield f"  Pop! The {named} burst, and cost {turn.cook} {in_words(points)}."
+        elif timer < 0 and spot in (first - 1, last + 1):
+            yield f"  The ladle stirred up the {named}."
+    if not moves(moves(turn.pot)[turn.move][1]):
+        yield "  That was the last good dumpling, worth 2 more."
+
+
+def outcome(scores):
+    winner, high, low = max(scores, key=scores.get), max(scores.values()), min(scores.values())
+    return f"{capitalized(winner)} won, {high} to {low}." if high > low else f"It's a tie, at {high} each."
+
+
 def announcements(turns):
     """Lists each turn that's owed an announcement, by its number, with what the computer says."""
     owed, promised = [], 0
@@ -106,8 +143,8 @@ def announcements(turns):
             assert turn.move == perfect_move(turn.pot), turn
             if margin > promised and number < len(turns):
                 promised = margin
-                points = "1 point" if margin == 1 else f"{margin} points"
-                owed.append((number, f'The computer announces: "I will finish at least {points} ahead."'))
+                words = f"I will finish at least {in_words(margin)} ahead."
+                owed.append((number, f'The computer announces: "{words}"'))
     return owed
 
 
@@ -174,9 +211,12 @@ def check_ending(lines, turns):
 
 
 def play(size, seed, choose, *options):
-    """Plays a game, checks what's printed against the rules, and returns that and our lead."""
+    """Plays a game, checks what's printed against the rules, and returns that and our lead.
+
+    Of two people, we're the first.
+    """
     command = [os.environ["PROGRAM"], "-n", str(size), "-s", str(seed), *options]
-    cooks = ["the computer", "you"] if "--computer-first" in options else ["you", "the computer"]
+    cooks = COOKS[options]
     lines, pot, scores, turns, announced = [], None, dict.fromkeys(cooks, 0), [], []
     with subprocess.Popen(command, stdin=subprocess.PIPE, stdout=subprocess.PIPE, text=True) as game:
         for line in game.stdout:
@@ -189,20 +229,26 @@ def play(size, seed, choose, *options):
                     assert forecast(pot, cooks) in lines, (command, lines[-14:])
                 assert read_picture(lines, size) == pot, (command, lines[-12:])
                 assert line == "Score: " + ", ".join(f"{who} {scores[who]}" for who in cooks), command
-            elif line == "Your move?":
-                print(choose(pot), file=game.stdin, flush=True)
-            elif told := re.match(r"Turn (\d+)\. (.*) (?:scooped (\S+)|poured)", line):
-                assert (int(told[1]), told[2].lower()) == (len(turns) + 1, cook.lower()), command
-                turns.append(Turn(cook, pot, scores[cook] - scores[other], told[3] or "water"))
-                gain, pot = moves(pot)[turns[-1].move]
+            elif line.endswith("our move?"):
+                assert line == ("Your move?" if cook == "you" else f"{cook}, your move?"), command
+                typed = choose(pot)
+                print(typed, file=game.stdin, flush=True)
+            elif told := re.match(r"Turn \d+\. .* (?:scooped (\S+)|poured)", line):
+                move = (told[1] or "water") if cook == "the computer" else typed
+                turns.append(Turn(cook, pot, scores[cook] - scores[other], move))
+                gain, pot = moves(pot)[move]
                 scores[cook] += gain
             elif "announces" in line:
                 announced.append((len(turns), line))
     assert game.returncode == 0 and not moves(pot), command
     assert announced == announcements(turns), (command, announced)
+    accounts = [line for number, turn in enumerate(turns, 1) for line in account(number, turn)]
+    assert [line for line in lines if re.match(r"Turn |  (Pop!|The|That) ", line)] == accounts, command
     last_score = max(at for at, line in enumerate(lines) if line.startswith("Score:"))
+    assert lines[last_score + 1] == outcome(scores), command
     check_ending(lines[last_score + 1:], turns)
-    return "\n".join(lines), scores["you"] - scores["the computer"]
+    us, them = reversed(cooks) if cooks[0] == "the computer" else cooks
+    return "\n".join(lines), scores[us] - scores[them]
 
 
 # Perfect play beats the computer by just the margin that it forecast.
@@ -228,3 +274,17 @@ for size in [8, 12, 13, 16, 17, 21, 26]:
         most_announced = max(most_announced, len(margins))
     assert announced, size
 assert most_announced >= 3
+
+# Two people who both play perfectly finish as forecast, and nobody slips.
+for size in range(1, 11):
+    text, lead = play(size, size, perfect_move, "--two-cooks")
+    assert (f"Cook 1 would win by {lead}." if lead else "ends in a tie.") in text, text
+    assert "That led to" not in text, text
+
+# Two careless people get every result between them, in small pots and large ones.
+results = set()
+for size in [4, 6, 8, 10, 12, 13, 17, 26]:
+    for seed in range(12 if size <= 8 else 2):
+        _, lead = play(size, seed, lambda pot: rng.choice(list(moves(pot))), "--two-cooks")
+        results.add(sign(lead))
+assert results == {-1, 0, 1}, results
