@@ -66,6 +66,9 @@ fn main() -> u8 {
 
 // Plays until the game is over, or a person leaves.
 fn play(edit contest: Contest, names: Names) {
+  // A person is asked about the game that was just shown.
+  claim before ask(game, _) { last show(shown, _) returned _ and shown == game }
+
   // By the time a person is asked to move, every margin that the computer guaranteed is printed.
   claim before ask(_, _) { is_every_margin_printed() }
 
@@ -129,5 +132,7 @@ fn ask(game: Game, names: Names) -> Move? {
 }
 
 fn show(game: Game, names: Names) {
+  claim any Console.print(text) returned _ { text.starts_with("\n{picture.draw(game.pot)}\n") }
+
   Console.print("\n{picture.draw(game.pot)}\n{narration.scores(game, names)}")
 }
