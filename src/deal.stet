@@ -20,6 +20,7 @@ pub type Deal { pub readonly pot: Pot, pub readonly margin: Int }
 // a slight edge, since nobody could beat it otherwise. A tiny pot may have no such deal, and then
 // this settles for the nearest.
 pub fn close_deal(seed: Int, size: PotSize, computer_cook: Cook?) -> Deal {
+  claim terminates
   claim result.pot.dumplings.size == size
 
   var rng = random.new(seed)

@@ -159,6 +159,55 @@ pub fn Pot.after(self, move: Move) -> Pot {
   }
 }
 
+// The next three are apart from `Pot.after`, since its claims weigh on every proof that calls it.
+
+// Only the floaters in the ladle are served, and only a floater that a scoop leaves on its last
+// turn bursts.
+pub proof fn nothing_leaves_early(pot: Pot, move: Move, spot: Int) {
+  require pot.allows(move), 0 <= spot < pot.dumplings.size, pot.dumplings[spot].is_in_pot()
+
+  spec was = pot.dumplings[spot].state
+  spec now = pot.after(move).dumplings[spot].state
+  spec is_scooped = move is :scoop(run) and run.first <= spot <= run.last
+  claim (now is :served) == is_scooped
+  claim if is_scooped { was is :floating(_) }
+  claim (now is :burst) == (move is :scoop(_) and not is_scooped and was is :floating(1))
+}
+
+// A scoop ages the floaters that stay by a turn. A submerged dumpling comes up with its whole time
+// afloat if it was due, or beside the ladle. The others get at least a turn nearer.
+pub proof fn a_scoop_boils_the_rest(pot: Pot, run: Run, spot: Int) {
+  require pot.allows(:scoop(run)),
+    0 <= spot < pot.dumplings.size,
+    not (run.first <= spot <= run.last)
+
+  spec was = pot.dumplings[spot]
+  spec next = pot.after(:scoop(run))
+  spec now = next.dumplings[spot].state
+  spec has_risen = now is :floating(left) and left == was.filling.floats_for
+  claim next.cups == pot.cups
+  claim match was.state {
+    :floating(turns) if turns > 1 => now is :floating(left) and left == turns - 1
+    :submerged(turns) if turns == 1 or spot == run.first - 1 or spot == run.last + 1 => has_risen
+    :submerged(turns) => has_risen or (now is :submerged(left) and left < turns)
+    else => true
+  }
+}
+
+// Water takes a cup, sinks the submerged by a turn, and changes nothing else.
+pub proof fn water_delays_the_pot(pot: Pot, spot: Int) {
+  require pot.allows(:water), 0 <= spot < pot.dumplings.size
+
+  spec was = pot.dumplings[spot].state
+  spec now = pot.after(:water).dumplings[spot].state
+  claim pot.after(:water).cups == pot.cups - 1
+  claim if was is :submerged(turns) {
+    now is :submerged(later) and later == turns + 1
+  } else {
+    now == was
+  }
+}
+
 fn Dumpling.worth(self) -> Int {
   match @state {
     :served => @filling.points

@@ -93,6 +93,7 @@ spec fn is_hardest_after(game: Game, count: Int, decider: Decider?) -> Bool {
 // that mattered.
 pub fn deciding_move(game: Game) -> Decider? {
   require game.is_over()
+  claim terminates
   claim if result is some(named) { game.history.get(named.number - 1) == named.turn }
 
   // Unless the move is called an estimate, no other turn was the last slip.
