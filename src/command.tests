@@ -39,3 +39,36 @@ test "no line panics, or makes an illegal move" (line: Text) {
   command = parse(line, sample()) catch _ { Command.help }
   expect if command is :play(move) { sample().allows(move) } else { true }
 }
+
+test "a range of letters is played just if it's legal, and is otherwise refused" (
+  layout: Layout,
+  cups: Cups,
+) {
+  pot = laid_out(layout, cups)
+  if pot.is_empty() { return }
+  for first in 0..9 {
+    for last in first..9 {
+      floaters =
+        pot.dumplings.slice(first, last + 1)?.count(dumpling => dumpling.state is :floating(_))
+      line = "{"abcdefghi"[first..=first]}-{"abcdefghi"[last..=last]}"
+      if floaters == last - first + 1 and last - first < 3 {
+        expect parse(line, pot) == :play(scoop(first, last))
+      } else {
+        expect parse(line, pot) fails :no_such_spot(_) | :not_floating(_) | :too_many
+      }
+    }
+  }
+}
+
+fn message_for(line: Str) -> Text {
+  _ = parse(line, sample()) catch refusal { return refusal.message() }
+  "accepted"
+}
+
+test message_for {
+  "ac"    => "Type a floater (c), a run of neighbors (c-e), water, help or quit."
+  "g-h"   => "This pot has no h."
+  "d-f"   => "Nothing is floating at e."
+  "a-d"   => "The ladle holds only 3 dumplings."
+  "water" => "The jug is empty."
+}

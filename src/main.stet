@@ -69,6 +69,9 @@ fn play(edit contest: Contest, names: Names) {
   // A person is asked about the game that was just shown.
   claim before ask(game, _) { last show(shown, _) returned _ and shown == game }
 
+  // Their turn is only spent on the move that they gave.
+  claim before Contest.play_person(_, move) { last ask(_, _) returned given and given == move }
+
   // By the time a person is asked to move, every margin that the computer guaranteed is printed.
   claim before ask(_, _) { is_every_margin_printed() }
 
@@ -110,7 +113,9 @@ spec fn is_every_margin_printed() -> Bool {
 // Asks until it gets a legal move. Returns none if the person quits, or the input ends.
 fn ask(game: Game, names: Names) -> Move? {
   require not game.is_over()
-  claim if succeeds and result is some(move) { game.pot.allows(move) }
+  claim if succeeds and result is some(move) {
+    game.pot.allows(move) and last command.parse(_, game.pot) returned :play(move)
+  }
 
   loop {
     Console.print(narration.prompt(game, names))

@@ -14,6 +14,12 @@ expect_text usage
 "$PROGRAM" -n 1 < in > out
 expect_text 'You won, 3 to 0.'
 
+# Input that can't be read is an error, unlike its end.
+status=0
+"$PROGRAM" -n 1 < . > out 2>&1 || status=$?
+[ "$status" = 2 ] || { echo "expected exit code 2, but got $status"; exit 1; }
+expect_text 'dumpling: '
+
 # Trying every letter in turn always finds a move, and a game has at most 29 turns.
 for _ in $(seq 29); do printf '%s\n' a b c d e f g h i j k l m n o p q r s t u v w x y z; done > in
 "$PROGRAM" -n 26 -s 1 < in > out

@@ -5,6 +5,7 @@ import functools
 import os
 import random
 import re
+import string
 import subprocess
 from fractions import Fraction
 
@@ -19,6 +20,8 @@ COOKS = {
 SOLVED = "That's with perfect play by both cooks afterward."
 BEGAN_LARGE = "That this move decided it is an estimate: the pot began too large to solve."
 LOOKED_AHEAD = "That's an estimate from looking ahead, since the pot was too large to solve."
+
+noise = random.Random(2)
 
 # A pot is its dumplings and its cups. A dumpling is its points and a timer, which is the turns
 # until it bursts, or else minus the turns until it rises.
@@ -210,6 +213,13 @@ def check_ending(lines, turns):
         assert decider is None or lines[15].startswith("That led to"), lines
 
 
+def not_a_move(pot):
+    """Picks a line that should leave this pot as it is."""
+    one, other = sorted(noise.choices(string.ascii_lowercase[:len(pot[0]) + 1], k=2))
+    scoop = one if one == other else f"{one}-{other}"
+    return noise.choice([line for line in [scoop, "water", "help", "", "?!"] if line not in moves(pot)])
+
+
 def play(size, seed, choose, *options):
     """Plays a game, checks what's printed against the rules, and returns that and our lead.
 
@@ -231,7 +241,7 @@ def play(size, seed, choose, *options):
                 assert line == "Score: " + ", ".join(f"{who} {scores[who]}" for who in cooks), command
             elif line.endswith("our move?"):
                 assert line == ("Your move?" if cook == "you" else f"{cook}, your move?"), command
-                typed = choose(pot)
+                typed = not_a_move(pot) if noise.random() < 0.3 else choose(pot)
                 print(typed, file=game.stdin, flush=True)
             elif told := re.match(r"Turn \d+\. .* (?:scooped (\S+)|poured)", line):
                 move = (told[1] or "water") if cook == "the computer" else typed
