@@ -22,3 +22,28 @@ test "with perfect play, the computer's opponent wins narrowly, and two people t
   expect solver.margin(close_deal(seed, 6, Cook.first).pot) == -2
   expect solver.margin(close_deal(seed, 6, none).pot) == 0
 }
+
+type QuickSize = PotSize where it <= 6
+
+test "the deal is the first close one of 60 shuffles, or else the nearest" (
+  seed: Int,
+  size: QuickSize,
+) {
+  (computer_cook, wanted) =
+    each((some(Cook.second), [1, 2]), (some(Cook.first), [-1, -2]), (none, [0, 1]))
+  var rng = random.new(seed)
+  shuffles = List.filled_by(60, _ => shuffled(edit rng, size))
+  nearest =
+    shuffles.min_by(deal => min((deal.margin - wanted[0]).abs(), (deal.margin - wanted[1]).abs()))
+  expect close_deal(seed, size, computer_cook) == nearest
+}
+
+test "pots of one size have the same mix of fillings" {
+  size = each(1..=26)
+  var rng = random.new(size)
+  mixes = List.filled_by(
+    2,
+    _ => shuffled(edit rng, size).pot.dumplings.map(each => each.filling.points).sorted(),
+  )
+  expect mixes[0] == mixes[1]
+}
