@@ -242,6 +242,14 @@ pub fn Pot.gain(self, move: Move) -> Int {
         + if @after(move).is_empty() { last_dumpling_bonus } else { 0 }
   }
 
+  // Going a dumpling at a time keeps the proof short.
+  spec next = @after(move).dumplings
+  prove if move is :scoop(run) {
+    every spot in 0..@dumplings.size {
+      next[spot].worth() - @dumplings[spot].worth() == due(@dumplings[spot], run.has(spot))
+    }
+  }
+
   @after(move).tally() - @tally()
 }
 
