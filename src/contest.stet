@@ -1,6 +1,7 @@
 // A game with its players: two people, or one and the computer, which keeps its word.
 import ./computer { is_small }
 import ./game { Cook, Game }
+import ./lookahead { margin_ahead }
 import ./pot { Move, Pot }
 import ./solver { Choice, Solver, best_margin, no_move_beats_the_best }
 
@@ -58,6 +59,15 @@ pub fn Contest.play_computer(edit self) -> Int? {
   claim if is_small(old @game.pot) {
     final_lead(@game, cook) == final_lead(old @game, cook)
       and final_lead(@game, cook) <= max(@guarantee else 0, 0)
+  }
+
+  // In a larger one, it plays a move that no other beats over the next eight turns.
+  spec pot = old @game.pot
+  claim if not is_small(pot) {
+    any played in pot.moves() {
+      @game.pot == pot.after(played)
+        and every move in pot.moves() { margin_ahead(pot, move, 8) <= margin_ahead(pot, played, 8) }
+    }
   }
 
   is_solved = is_small(@game.pot)

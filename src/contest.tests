@@ -1,5 +1,5 @@
 import ./pot { Cups }
-import ./sketch { Layout, laid_out, scoop, sketch }
+import ./sketch { Layout, laid_out, padded, scoop, sketch }
 
 test "the computer announces a win once, and again when it can win by more" {
   var start = Contest.new(sketch("5^1 1. 3^3 1. 1^9 1. 1^9 1. 1^9"), Cook.first)
@@ -54,4 +54,15 @@ test "nothing is guaranteed while the pot is large, however far ahead the comput
 
   contest.play_person(contest.game.pot.moves()[0])
   expect contest.play_computer() is not none
+}
+
+test "in a large pot the computer plays the move that looks best ahead" (
+  layout: Layout,
+  cups: Cups,
+) {
+  pot = padded(layout, 13, cups)
+  var contest = Contest.new(pot, Cook.first)
+  _ = contest.play_computer()
+  expect contest.game.history[0].move
+    == pot.moves().max_by(move => lookahead.rate(pot, move).margin)
 }
