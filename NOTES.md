@@ -38,7 +38,8 @@ None.
 - Of moves that were equally hard to find, the last is named. One that kept the result with 12 or
   fewer left comes before any that kept it in a larger pot.
 - The better move that's shown with a slip is the best that the cook had. Of equally good ones it's
-  the scoop that starts furthest left, then the shortest, and water last. The computer chooses so too.
+  the scoop that starts furthest left, then the shortest, and water last. The computer chooses so
+  too.
 - An ending says that it's an estimate at most once, whoever is playing. For a move made with more
   than 12 left, that replaces the line about perfect play. For a later move that kept the win or
   held the tie, it's a line of its own after that one.

@@ -42,27 +42,60 @@ earlier move may have given the game away unseen.
 
 ## What's proved
 
+The pot:
+
 - Every dumpling is submerged, floating, served or burst, and the count never changes. One that's
   served or burst stays that way.
+- A scoop serves just the floaters in the ladle, and bursts just those that it leaves on their last
+  turn. The other floaters age by a turn. A submerged dumpling comes up if it's due or beside the
+  ladle, and otherwise gets at least a turn nearer. Exactly how much nearer is only tested.
+- Water takes a cup, sinks the submerged by a turn, and changes nothing else.
 - A move scores what's scooped, less the floaters that it leaves on their last turn, plus the bonus
   if it ends the game. Only the cook who moved scores or pays, and no dumpling is counted twice.
-- Only legal moves are played, and there's one to play until the pot is empty. A game has at most
-  one turn for each dumpling and each cup of water, and the computer never thinks forever.
-- With 12 or fewer dumplings left, no move would do better than the computer's.
+- Only legal moves are played, and there's one to play until the pot is empty. Your turn is only
+  spent on a move that was read from a line. Which move a line stands for is only tested.
+- A game has at most one turn for each dumpling and each cup of water. The computer never thinks
+  forever, whether it's dealing, moving or looking back over the game.
+
+The computer:
+
+- With 12 or fewer dumplings left, no move would do better than the computer's. With more, none
+  would do better over the next eight turns, if both cooks played for just those.
+- For a deal of 12 or fewer, the forecast that's printed gives the margin of perfect play in the pot
+  that you then play, and the cook whom it favors. What each cook is called is only tested.
 - The computer finishes at least as far ahead as the margin that it guarantees, whatever you do, and
-  never lowers or withdraws that margin. Printing it is only tested.
-- Unless the move that's named is an estimate, no other turn was the last to give away a win or a
-  tie. It's never an estimate if the pot began with 12 or fewer. If the pot began with more, it's an
-  estimate unless it gave away a win or a tie with 12 or fewer left. Printing that is only tested.
+  never lowers or withdraws that margin. Each new margin is printed before you're next asked to
+  move, and no other margin is announced.
+
+The move that decided it, where a slip is a move that gave away a win or a tie:
+
+- Unless the move that's named is an estimate, no other turn was the last slip. It's never an
+  estimate if the pot began with 12 or fewer. If the pot began with more, it's an estimate unless it
+  was a slip with 12 or fewer left.
+- If anyone slipped with 12 or fewer left, the last slip is the one named.
+- Otherwise, if anyone had a choice that mattered with 12 or fewer left, the move that's named is
+  the one where the smallest share of the moves would have done, and the last of those. Only a slip
+  that looking ahead found in a larger pot comes before it.
+- The deal is only given the credit if it had 12 or fewer, and no choice mattered.
+- For a move made with 12 or fewer left, a slip's two margins are those of perfect play, and its
+  better move is the best there was. The counts for a move that kept the result are exact.
+- The ending gives that turn's number and draws that turn's pot. The rest of its words, with the
+  margins, the counts and any mention of an estimate, are only tested.
 
 ## What's only tested
 
-- Which moves are legal, when dumplings rise and burst, and what stirring and water do to them. The
-  pot is compared with a timetable, and the built program with a second copy of the rules in Python.
-- The look-ahead, which is compared with a plain search.
-- That the last move to give away a win or a tie is the one named, if a larger pot had 12 or fewer
-  left by then. Which move is named when nobody is known to have given one away, and the margins and
-  counts that are shown with it.
-- The deal, the picture and all the wording.
-- That every legal move can be typed, and that any other line leaves the game as it was.
-- That the program doesn't crash, and answers in good time. A deal can take a few seconds.
+Besides tests of each part, the built program plays whole games against a second copy of the rules
+in Python, as the computer's opponent and as two people. That copy checks the forecast, each
+picture, score and announcement, the account of each turn and the ending. It doesn't look ahead, so
+it takes the computer's moves and the ending's numbers on trust while more than 12 are left.
+
+- Which moves are legal, the fillings' points and times, and how long the pot boils on when nothing
+  floats. The pot is compared with a timetable too.
+- That the picture shows the pot that it's given. Pots of up to 26 are read back from their
+  pictures.
+- Which move is named by looking ahead, and the margins and counts that are shown with it.
+- How the deal is chosen, and which of two equally good moves is played or shown.
+- That every legal move can be typed, and that any other line is refused.
+- That the ending is shown at all, and the rest of the wording.
+- That the program doesn't crash, and answers in good time. A deal can take a few seconds. Indexes,
+  arithmetic and some preconditions are checked as it runs, and a failed check would stop it.
