@@ -7,7 +7,12 @@ import ./solver { Choice, Solver, best_margin, margin_of }
 pub const max_small_pot = 12
 
 // This counts only what's left, so a small pot stays small. The computer's guarantees rely on that.
-pub fn is_small(pot: Pot) -> Bool { pot.left() <= max_small_pot }
+pub fn is_small(pot: Pot) -> Bool {
+  // Every claim about a small pot uses this, so it's held to the number that README.md promises.
+  claim result == (pot.left() <= 12)
+
+  pot.left() <= max_small_pot
+}
 
 pub fn rate(edit solver: Solver, pot: Pot, move: Move) -> Choice {
   proved require pot.allows(move)
