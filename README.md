@@ -48,7 +48,8 @@ The pot:
   served or burst stays that way.
 - A scoop serves just the floaters in the ladle, and bursts just those that it leaves on their last
   turn. The other floaters age by a turn. A submerged dumpling comes up if it's due or beside the
-  ladle, and otherwise gets at least a turn nearer. Exactly how much nearer is only tested.
+  ladle, and otherwise gets a turn nearer. If that would leave nothing afloat, the pot boils on just
+  until the next one is due.
 - Water takes a cup, sinks the submerged by a turn, and changes nothing else.
 - A move scores what's scooped, less the floaters that it leaves on their last turn, plus the bonus
   if it ends the game. Only the cook who moved scores or pays, and no dumpling is counted twice.
@@ -89,8 +90,8 @@ in Python, as the computer's opponent and as two people. That copy checks the fo
 picture, score and announcement, the account of each turn and the ending. It doesn't look ahead, so
 it takes the computer's moves and the ending's numbers on trust while more than 12 are left.
 
-- Which moves are legal, the fillings' points and times, and how long the pot boils on when nothing
-  floats. The pot is compared with a timetable too.
+- Which moves are legal, the fillings' points and times, and the size of the bonus. The pot is
+  compared with a timetable too.
 - That the picture shows the pot that it's given. Pots of up to 26 are read back from their
   pictures.
 - Which move is named by looking ahead, and the margins and counts that are shown with it.

@@ -83,6 +83,12 @@ pub fn Pot.new(take dumplings: List<Dumpling>, cups: Cups) -> Pot {
 }
 
 fn next_rise(dumplings: [Dumpling]) -> Turns {
+  claim every dumpling in dumplings {
+    if dumpling.state is :submerged(turns) { result <= turns }
+  }
+
+  claim result == max_turns or dumplings.any(dumpling => dumpling.state == :submerged(result))
+
   var soonest: Turns = max_turns
   for dumpling in dumplings {
     if dumpling.state is :submerged(turns) { soonest = min(soonest, turns) }
@@ -159,7 +165,7 @@ pub fn Pot.after(self, move: Move) -> Pot {
   }
 }
 
-// The next three are apart from `Pot.after`, since its claims weigh on every proof that calls it.
+// The next four are apart from `Pot.after`, since its claims weigh on every proof that calls it.
 
 // Only the floaters in the ladle are served, and only a floater that a scoop leaves on its last
 // turn bursts.
@@ -191,6 +197,48 @@ pub proof fn a_scoop_boils_the_rest(pot: Pot, run: Run, spot: Int) {
     :submerged(turns) if turns == 1 or spot == run.first - 1 or spot == run.last + 1 => has_risen
     :submerged(turns) => has_risen or (now is :submerged(left) and left < turns)
     else => true
+  }
+}
+
+// The submerged keep to their schedule. After a scoop the pot boils for just `wait` turns, the
+// fewest that leave something afloat.
+pub proof fn the_submerged_rise_on_time(pot: Pot, run: Run, spot: Int, wait: Int) {
+  require pot.allows(:scoop(run)), 0 <= spot < pot.dumplings.size
+  require any at in 0..pot.dumplings.size { afloat_in(pot, run, at) == wait }
+  require every at in 0..pot.dumplings.size { (afloat_in(pot, run, at) else wait) >= wait }
+
+  spec now = pot.after(:scoop(run)).dumplings[spot].state
+  claim if pot.dumplings[spot].state is :submerged(_) and afloat_in(pot, run, spot) is some(turns) {
+    if turns == wait {
+      now is :floating(_)
+    } else {
+      now is :submerged(left) and left == turns - wait
+    }
+  }
+
+  spec boiled = List.filled_by(pot.dumplings.size, at => pot.dumplings[at].after_scoop(at, run))
+  prove every at in 0..boiled.size { boiled[at].is_floating() == (afloat_in(pot, run, at) == 1) }
+  prove every at in 0..boiled.size {
+    if boiled[at].state is :submerged(turns) {
+      afloat_in(pot, run, at) == turns + 1
+    } else {
+      (afloat_in(pot, run, at) else 1) == 1
+    }
+  }
+
+  prove boiled.any(dumpling => dumpling.is_floating()) == (wait == 1)
+  prove if wait > 1 { next_rise(boiled) == wait - 1 }
+}
+
+// How many turns of boiling after the scoop would first find this dumpling afloat, if any would.
+spec fn afloat_in(pot: Pot, run: Run, spot: Int) -> Int? {
+  require 0 <= spot < pot.dumplings.size
+
+  match pot.dumplings[spot].state {
+    :floating(turns) if turns > 1 and not (run.first <= spot <= run.last) => 1
+    :submerged(_) if spot == run.first - 1 or spot == run.last + 1 => 1
+    :submerged(turns) => turns
+    else => none
   }
 }
 
