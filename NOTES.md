@@ -1,7 +1,18 @@
 # Notes
 
 ## Open questions
-None.
+- **Should every deal against the computer be one that I can win?** Today a large pot's deal is
+  chosen by looking ahead. With `--computer-first` and 13 to 16 dumplings, no play beats the computer
+  in about two deals of five, as in `-n 13 -s 0 --computer-first`, and nothing says so. The
+  alternative is to shuffle until a winning line is found, which is slower and changes the pot that
+  some seeds give.
+- **Should an estimate be worded as a fact?** Today a move with more than 12 left gets the same words
+  as a solved one, and only the next line calls it an estimate. The alternative is to say what
+  looking ahead saw, as in "Over the next eight turns, scooping b looked better".
+  - `-n 13 -s 111` with `e`, `f`, `c`, `h` blames `e`, and says that `b` "led to a win by 1". Both
+    lose by 1 with perfect play, and no move does better.
+  - `-n 19 -s 4 --computer-first` with `c`, `water`, `r`, `q`, `f`, `p` says that "from here on the
+    result was never in doubt", under a pot in which just one of the four moves wins.
 
 ## Rules that must always hold
 1. Every dumpling is submerged, floating, served or burst, and the count never changes. One that's
@@ -43,7 +54,9 @@ None.
 - An ending says that it's an estimate at most once, whoever is playing. For a move made with more
   than 12 left, that replaces the line about perfect play. For a later move that kept the win or
   held the tie, it's a line of its own after that one.
-- A run can also be typed as `cde` or `e-c`, in either case, and after the word `scoop`.
+- A run can also be typed as `e-c`, or as its letters in any order, like `cde` or `d c e`. Capitals
+  and the word `scoop` before it are allowed. So `hi` and `no` are scoops, and `h`, `q` and `w` are
+  dumplings and never commands. `?` is the same as `help`.
 - The end of the input is the same as `quit`, and both exit with 0. Wrong options, or input that
   can't be read, exit with 2.
 - The picture fits in 80 columns, so a large pot is drawn closer together and may lose its labels.
