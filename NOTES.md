@@ -1,18 +1,7 @@
 # Notes
 
 ## Open questions
-- **Should every deal against the computer be one that I can win?** Today a large pot's deal is
-  chosen by looking ahead. With `--computer-first` and 13 to 16 dumplings, no play beats the computer
-  in about two deals of five, as in `-n 13 -s 0 --computer-first`, and nothing says so. The
-  alternative is to shuffle until a winning line is found, which is slower and changes the pot that
-  some seeds give.
-- **Should an estimate be worded as a fact?** Today a move with more than 12 left gets the same words
-  as a solved one, and only the next line calls it an estimate. The alternative is to say what
-  looking ahead saw, as in "Over the next eight turns, scooping b looked better".
-  - `-n 13 -s 111` with `e`, `f`, `c`, `h` blames `e`, and says that `b` "led to a win by 1". Both
-    lose by 1 with perfect play, and no move does better.
-  - `-n 19 -s 4 --computer-first` with `c`, `water`, `r`, `q`, `f`, `p` says that "from here on the
-    result was never in doubt", under a pot in which just one of the four moves wins.
+None.
 
 ## Rules that must always hold
 1. Every dumpling is submerged, floating, served or burst, and the count never changes. One that's
@@ -22,12 +11,18 @@
 3. Every game ends, and until it does I have a move to make.
 4. In a small pot, the computer plays a move that no other move beats.
 5. Once the computer announces a guaranteed margin, it finishes at least that far ahead, whatever I
-   do.
+   do. In a game that's played again, that covers what it announced in the kept turns, and not what
+   it announced later in the finished game.
 6. A line that isn't a legal move costs me nothing: the pot and the turn stay as they were.
 7. The picture shows the pot as it is.
 8. The move that's named afterward really did decide the game, or else is said to be an estimate. If
    it isn't called one, no other turn was the last to give away a win or a tie.
 9. A game that began with 12 or fewer dumplings never speaks of an estimate.
+10. A game played again is just the game I'd get by typing all its moves from the start: pots,
+    scores, the computer's moves and guarantees, and the ending.
+11. With 12 or fewer left, if I keep playing the hint's first move, I finish at least as well as its
+    figure said.
+12. `hint` and `turns` change nothing.
 
 ## Other rules
 - Cold water delays everything that's still in the pot. Floaters get no nearer to bursting, and
@@ -53,10 +48,19 @@
   too.
 - An ending says that it's an estimate at most once, whoever is playing. For a move made with more
   than 12 left, that replaces the line about perfect play. For a later move that kept the win or
-  held the tie, it's a line of its own after that one.
+  held the tie, it's a line of its own after that one. The rest is worded as if it were solved.
+- A hint lists equally good moves in the computer's order, and keeps its heading in a large pot,
+  where each figure is marked as an estimate.
+- The list of turns gives a better move under any move that another beats, even by a margin that
+  wouldn't have changed who won. In a large pot, that's judged by looking ahead.
+- The turn that's offered after the ending is the deciding move's, or the one before if that move was
+  the computer's. Where there's no such turn, or the deal decided it, it's turn 1.
+- After the ending, capitals and extra spaces don't matter. `again` followed by anything but one of
+  that game's turns, in digits, is told which turns it had. Any other line just gets the prompt
+  again, even `help`, `hint` or `again3`. In mid-game, `turns` and `again` are refused.
 - A run can also be typed as `e-c`, or as its letters in any order, like `cde` or `d c e`. Capitals
   and the word `scoop` before it are allowed. So `hi` and `no` are scoops, and `h`, `q` and `w` are
   dumplings and never commands. `?` is the same as `help`.
-- The end of the input is the same as `quit`, and both exit with 0. Wrong options, or input that
-  can't be read, exit with 2.
+- The end of the input is the same as `quit`, and both exit with 0. After the ending, they print
+  nothing more. Wrong options, or input that can't be read, exit with 2.
 - The picture fits in 80 columns, so a large pot is drawn closer together and may lose its labels.

@@ -25,7 +25,8 @@ The scoop that ends the game has the last good dumpling, and earns 2 more. The h
 then you're shown the move that decided it.
 
 With 12 or fewer dumplings left, the computer plays perfectly, and announces any winning margin that
-it's sure of. With more, it looks eight turns ahead.
+it's sure of. With more, it looks eight turns ahead. So a deal of more than 12 may be unwinnable,
+especially when the computer starts.
 
 If the pot began with more than 12, the move that's named is certain only when it gave away a win or
 a tie with 12 or fewer left. Every other ending of such a game says that it's an estimate, since an
