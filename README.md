@@ -19,6 +19,8 @@ Each dumpling shows its points. On your turn, type one of these:
   turn, and you pay the points of every floater that bursts.
 - `water` pours one of the three cups in the shared jug. Nothing bursts or rises, and the submerged
   dumplings sink a turn further.
+- `hint` lists every move, best first, with who would win after it and by how much. With more than
+  12 left, those figures come from looking ahead, and are marked as estimates. It costs no turn.
 - `help` prints the rules, and `quit` leaves.
 
 The scoop that ends the game has the last good dumpling, and earns 2 more. The higher score wins, and

@@ -3,7 +3,7 @@ import ./picture { letter }
 import ./pot { Move, Pot, Run, Spot, ladle_size }
 
 // Commands are whole words, because in a large pot every single letter is a dumpling.
-pub type Command = play(Move) | help | quit
+pub type Command = play(Move) | hint | help | quit
 
 pub type Refusal = not_understood | no_such_spot(Spot) | not_floating(Spot) | too_many | no_water
 
@@ -13,6 +13,7 @@ pub fn parse(line: Str, pot: Pot) -> Command {
 
   text = line.trim().lower_ascii()
   match text {
+    "hint" => :hint
     "help" | "?" => :help
     "quit" => :quit
     "water" => {
@@ -59,7 +60,7 @@ fn check_scoop(run: Run, pot: Pot) {
 
 pub fn Refusal.message(self) -> Text {
   match self {
-    :not_understood => "Type a floater (c), a run of neighbors (c-e), water, help or quit."
+    :not_understood => "Type a floater (c), a run of neighbors (c-e), water, hint, help or quit."
     :no_such_spot(spot) => "This pot has no {letter(spot)}."
     :not_floating(spot) => "Nothing is floating at {letter(spot)}."
     :too_many => "The ladle holds only {ladle_size} dumplings."

@@ -15,6 +15,8 @@ test "commands are whole words, and single letters are dumplings" {
   expect parse("quit", wide) == :quit
   expect parse("q", wide) == :play(scoop(16, 16))
   expect parse("?", wide) == :help
+  expect parse(" HINT ", wide) == :hint
+  expect parse("hi", wide) == :play(scoop(7, 8))
 }
 
 test "an illegal move is refused with its reason" {
@@ -66,7 +68,7 @@ fn message_for(line: Str) -> Text {
 }
 
 test message_for {
-  "ac"    => "Type a floater (c), a run of neighbors (c-e), water, help or quit."
+  "ac"    => "Type a floater (c), a run of neighbors (c-e), water, hint, help or quit."
   "g-h"   => "This pot has no h."
   "d-f"   => "Nothing is floating at e."
   "a-d"   => "The ladle holds only 3 dumplings."

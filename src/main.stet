@@ -10,6 +10,7 @@ import ./narration { Names }
 import ./picture
 import ./pot { Move }
 import ./review
+import ./study
 
 // The Last Good Dumpling, a take-away game in a boiling pot.
 data Options {
@@ -128,6 +129,7 @@ fn ask(game: Game, names: Names) -> Move? {
     match typed {
       :play(move) => return move
       :quit => return none
+      :hint => Console.print(narration.hint(study.hint(game), names))
       :help => {
         Console.print(narration.rules())
         show(game, names)

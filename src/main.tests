@@ -81,7 +81,7 @@ test "two people share the jug" with scenarios {
 }
 
 test "a line that isn't a legal move costs nothing" with scenarios {
-  noise = each("", "c", "z", "a-d", "ad", "help", "🥟")
+  noise = each("", "c", "z", "a-d", "ad", "help", "hint", "turns", "again", "again 1", "🥟")
   with_tool(() => {
     noisy = output("-n 5 -s 1", "{noise}\na\r\n{noise}x\nb\n")
     clean = output("-n 5 -s 1", "a\nb\n")
@@ -202,5 +202,81 @@ test "a kept win is certain if the pot began with 12" with scenarios {
       "Of 11 possible moves, it was the only one that kept the win.",
       "That's with perfect play by both cooks afterward.",
     ]
+  })
+}
+
+test "a hint lists every move, and asks again without redrawing the pot" with scenarios {
+  with_tool(() => {
+    text = output("-n 12 -s 3", "hint\nturns\nagain\nh\n HINT \nquit\n")
+    expect text.contains(
+      "\n  hint     Show where each move leads. It costs no turn.\n  help, quit\n"
+    )
+    expect text.contains("""
+      Score: you 0, the computer 0
+      Your move?
+      Who would win after each move, with perfect play:
+        h      you by 2
+        water  a tie
+        c      the computer by 2
+        a      the computer by 4
+      Your move?
+      Type a floater (c), a run of neighbors (c-e), water, hint, help or quit.
+      Your move?
+      Type a floater (c), a run of neighbors (c-e), water, hint, help or quit.
+      Your move?
+
+      Turn 1. You scooped h for 2 points.
+      """)
+
+    expect text.ends_with("""
+      Score: you 2, the computer 0
+      Your move?
+      Who would win after each move, with perfect play:
+        c      you by 2
+        d      you by 2
+        water  you by 2
+        c-d    a tie
+        g      a tie
+        i      the computer by 4
+        l      the computer by 4
+        a      the computer by 8
+      Your move?
+      The pot is left to boil. Goodbye!
+
+      """)
+  })
+}
+
+test "a hint with more than 12 left is an estimate" with scenarios {
+  with_tool(() => {
+    expect output("-n 13 -s 111", "hint\n").contains("""
+      Who would win after each move, with perfect play:
+        b      you by 1 (estimate)
+        e      the computer by 3 (estimate)
+        i      the computer by 6 (estimate)
+        water  the computer by 6 (estimate)
+      Your move?
+      """)
+  })
+}
+
+test "of two people, a hint is for the one who's to move" with scenarios {
+  with_tool(() => {
+    expect output("-n 7 -s 2 --two-cooks", "b-c\nhint\n").contains("""
+      Cook 2, your move?
+      Who would win after each move, with perfect play:
+        d-f    Cook 1 by 1
+        e-f    Cook 1 by 1
+        e-g    Cook 1 by 1
+        d-e    Cook 1 by 3
+        f-g    Cook 1 by 3
+        f      Cook 1 by 5
+        d      Cook 1 by 7
+        e      Cook 1 by 7
+        a      Cook 1 by 9
+        g      Cook 1 by 9
+        water  Cook 1 by 15
+      Cook 2, your move?
+      """)
   })
 }

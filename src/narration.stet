@@ -7,6 +7,7 @@ import ./picture { letter }
 import ./pot { Dumpling, Filling, Move, ladle_size, last_dumpling_bonus }
 import ./review { Decider }
 import ./solver { best_margin }
+import ./study { Figure }
 
 pub data Names { computer_cook: Cook? }
 
@@ -33,6 +34,7 @@ pub fn rules() -> Text {
                Then the pot boils for a turn, and you pay for any that burst.
       water    Pour a cup from the shared jug. Nothing bursts or rises, and the
                submerged dumplings sink a turn further.
+      hint     Show where each move leads. It costs no turn.
       help, quit
     Numbers above the pot count down to a burst, and those below it to a rise.
     A floater marked !1! bursts after the next scoop, unless it's in the ladle.
@@ -71,6 +73,17 @@ pub fn scores(game: Game, names: Names) -> Text {
 
 pub fn prompt(game: Game, names: Names) -> Text {
   if names.computer_cook is none { "{names.of(game.to_move)}, your move?" } else { "Your move?" }
+}
+
+pub fn hint(figures: [Figure], names: Names) -> Text {
+  rows = figures.map(figure => "  {notation(figure.move).pad_end(7)}{who_wins(figure, names)}")
+  "Who would win after each move, with perfect play:\n{rows.join("\n")}"
+}
+
+fn who_wins(figure: Figure, names: Names) -> Text {
+  winner = if figure.lead > 0 { figure.cook } else { figure.cook.other() }
+  words = if figure.lead == 0 { "a tie" } else { "{names.of(winner)} by {figure.lead.abs()}" }
+  if figure.is_estimate { "{words} (estimate)" } else { words }
 }
 
 pub fn action(move: Move) -> Text {

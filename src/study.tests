@@ -1,0 +1,50 @@
+import ./pot { Cups }
+import ./sketch { Layout, laid_out, padded, pick, scoop, sketch }
+
+test "a hint counts the scores so far, and puts the best move first" {
+  var game = Game.new(sketch("3^2 1. 1^4 1. 5^3", cups: 1))
+  game.play(scoop(0, 0))
+  expect hint(game) == [
+    Figure { cook: :second, move: scoop(4, 4), lead: -3 + 5 - 1 - 2, is_estimate: false },
+    Figure { cook: :second, move: :water, lead: -3 - 5 + 1 + 2, is_estimate: false },
+    Figure { cook: :second, move: scoop(2, 2), lead: -3 + 1 - 5 - 2, is_estimate: false },
+  ]
+}
+
+test "a hint has each legal move once, and starts with the one that the computer would play" (
+  layout: Layout,
+  cups: Cups,
+) {
+  pot = padded(layout, each(8, 12, 13), cups)
+  var solver = Solver.new()
+  figures = hint(Game.new(pot))
+  expect figures[0].move == computer.best_move(edit solver, pot).move
+  expect figures.all(figure => figure.is_estimate == (pot.left() > 12))
+
+  // The computer prefers the earlier of two equal moves.
+  moves = pot.moves()
+  ranks = figures.map(figure => (-figure.lead, moves.find(figure.move) else panic("it's illegal")))
+  expect ranks.is_sorted()
+  expect ranks.map(rank => rank.1).sorted() == List.filled_by(moves.size, at => at)
+}
+
+test "following the hint finishes at least as well as it said, whatever the other cook does" (
+  layout: Layout,
+  cups: Cups,
+  cook: Cook,
+  choices: [u8; 10],
+) {
+  var game = Game.new(laid_out(layout, cups)), promised = List<Int>()
+  for choice in choices {
+    if game.is_over() { break }
+    if game.to_move == cook {
+      first = hint(game)[0]
+      promised.push(first.lead)
+      game.play(first.move)
+    } else {
+      game.play(pick(game.pot, choice))
+    }
+  }
+
+  expect game.is_over() and promised.all(lead => game.lead(cook) >= lead)
+}
