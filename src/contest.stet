@@ -33,6 +33,19 @@ pub fn Contest.new(deal: Pot, computer_cook: Cook?) -> Contest {
   Contest { game: Game.new(deal), computer_cook, guarantee: none, solver: Solver.new() }
 }
 
+// The same contest as it stood before that turn. Its earlier turns are played over from the deal,
+// so the computer is bound by just what it announced in those.
+pub fn Contest.before_turn(self, number: Int) -> Contest {
+  require 1 <= number <= @game.history.size
+
+  var again = Contest.new(@game.deal, @computer_cook)
+  for turn in @game.history[..number - 1] {
+    if again.is_computers_turn() { _ = again.play_computer() } else { again.play_person(turn.move) }
+  }
+
+  again
+}
+
 pub fn Contest.is_computers_turn(self) -> Bool { @computer_cook == @game.to_move }
 
 pub fn Contest.play_person(edit self, move: Move) {

@@ -1,5 +1,5 @@
 import ./pot { Cups }
-import ./sketch { Layout, laid_out, padded, scoop, sketch }
+import ./sketch { Layout, laid_out, padded, pick, scoop, sketch }
 
 test "the computer announces a win once, and again when it can win by more" {
   var start = Contest.new(sketch("5^1 1. 3^3 1. 1^9 1. 1^9 1. 1^9"), Cook.first)
@@ -65,4 +65,53 @@ test "in a large pot the computer plays the move that looks best ahead" (
   _ = contest.play_computer()
   expect contest.game.history[0].move
     == pot.moves().max_by(move => lookahead.rate(pot, move).margin)
+}
+
+test "going back keeps the margin that was announced by then, and drops a later one" {
+  var contest = Contest.new(sketch("5^1 1. 3^3 1. 1^9 1. 1^9 1. 1^9"), Cook.first)
+  expect contest.play_computer() == 5
+  contest.play_person(scoop(4, 4))
+  expect contest.play_computer() == 9
+  expect contest.before_turn(1).guarantee is none
+
+  var again = contest.before_turn(2)
+  expect again.guarantee == 5
+  again.play_person(scoop(2, 2))
+  expect again.play_computer() is none
+}
+
+// Plays to the end, and returns the contest as each of those turns found it.
+fn play_out(edit contest: Contest, choices: [u8]) -> List<Contest> {
+  var earlier = List<Contest>()
+  for choice in choices {
+    if contest.game.is_over() { break }
+    earlier.push(contest)
+    if contest.is_computers_turn() {
+      _ = contest.play_computer()
+    } else {
+      contest.play_person(pick(contest.game.pot, choice))
+    }
+  }
+
+  expect contest.game.is_over()
+  earlier
+}
+
+test "going back, as often as you like, finds the contest as it stood" (
+  layout: Layout,
+  cups: Cups,
+  computer_cook: Cook?,
+  rounds: [([u8; 17], u8); 3],
+) {
+  var contest = Contest.new(padded(layout, each(8, 14), cups), computer_cook)
+  var earlier = List<Contest>()
+  for (choices, turn) in rounds {
+    earlier.append(play_out(edit contest, choices))
+    kept = Int(turn) % earlier.size
+    contest = contest.before_turn(kept + 1)
+    was = earlier[kept]
+    expect contest.game == was.game
+    expect (contest.guarantee, contest.computer_cook) == (was.guarantee, computer_cook)
+    earlier.truncate(kept)
+  }
 }
