@@ -1,4 +1,4 @@
-// Reads what a person types on their turn.
+// Reads what a person types on their turn, and after the ending.
 import ./picture { letter }
 import ./pot { Move, Pot, Run, Spot, ladle_size }
 
@@ -74,5 +74,23 @@ pub fn notation(move: Move) -> Text {
     :scoop(run) if run.first == run.last => "{letter(run.first)}"
     :scoop(run) => "{letter(run.first)}-{letter(run.last)}"
     :water => "water"
+  }
+}
+
+// What a line asks for after the ending.
+pub type Request = again(Int) | quit | no_such_turn | not_understood
+
+// `again` by itself asks for the turn that was offered.
+pub fn parse_request(line: Str, offered: Int, turn_count: Int) -> Request {
+  text = line.lower_ascii()
+  match text.words().list() {
+    ["quit"] => :quit
+    ["again"] => :again(offered)
+    ["again", word]
+        if word.bytes.parse_digits(10) is some(number) and 1 <= number <= turn_count => {
+      :again(number)
+    }
+    ["again", ..] => :no_such_turn
+    else => :not_understood
   }
 }

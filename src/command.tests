@@ -74,3 +74,25 @@ test message_for {
   "a-d"   => "The ladle holds only 3 dumplings."
   "water" => "The jug is empty."
 }
+
+fn request_after_eight_turns(line: Str) -> Request { parse_request(line, 5, 8) }
+
+test request_after_eight_turns {
+  "again"                      => :again(5)
+  " AGAIN "                    => :again(5)
+  "again 1"                    => :again(1)
+  "Again \t 8 "                => :again(8)
+  "again 0"                    => :no_such_turn
+  "again 9"                    => :no_such_turn
+  "again -1"                   => :no_such_turn
+  "again x"                    => :no_such_turn
+  "again 2 3"                  => :no_such_turn
+  "again 18446744073709551619" => :no_such_turn
+  " Quit"                      => :quit
+  "quit now"                   => :not_understood
+  "again3"                     => :not_understood
+  "3"                          => :not_understood
+  "hint"                       => :not_understood
+  "help"                       => :not_understood
+  ""                           => :not_understood
+}

@@ -38,7 +38,7 @@ pub fn Contest.new(deal: Pot, computer_cook: Cook?) -> Contest {
 pub fn Contest.before_turn(self, number: Int) -> Contest {
   require 1 <= number <= @game.history.size
 
-  var again = Contest.new(@game.deal, @computer_cook)
+  var again = Contest.new(copy @game.deal, @computer_cook)
   for turn in @game.history[..number - 1] {
     if again.is_computers_turn() { _ = again.play_computer() } else { again.play_person(turn.move) }
   }

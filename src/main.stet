@@ -9,7 +9,7 @@ import ./game { Cook, Game }
 import ./narration { Names }
 import ./picture
 import ./pot { Move }
-import ./review
+import ./review { Decider }
 import ./study
 
 // The Last Good Dumpling, a take-away game in a boiling pot.
@@ -28,19 +28,12 @@ fn Options.computer_cook(self) -> Cook? {
 
 fn main() -> u8 {
   // The pot that's played is the one whose forecast was printed, for the same players.
-  claim before play(contest, names) {
+  claim before play_games(contest, names) {
     contest.computer_cook == names.computer_cook
       and any narration.forecast(dealt, named) returned text {
         dealt.pot == contest.game.pot and named == names and Console.print(text) called
       }
   }
-
-  // The ending that's printed is about the move that was found in that game.
-  claim before narration.post_mortem(game, decider, _) {
-    last review.deciding_move(reviewed) returned found and reviewed == game and found == decider
-  }
-
-  claim after narration.post_mortem(_, _, _) returned text { Console.print("\n{text}") called }
 
   options = cli.read<Options>("dumpling") catch e { return cli.report(e) }
   seed = options.seed else Random.below(100_000)
@@ -50,19 +43,28 @@ fn main() -> u8 {
   Console.print("THE LAST GOOD DUMPLING (seed {seed})\n\n{narration.rules()}\n")
   dealt = deal.close_deal(seed, options.dumplings, names.computer_cook)
   Console.print(narration.forecast(dealt, names))
-  var contest = Contest.new(dealt.pot, names.computer_cook)
-  play(edit contest, names) catch e { return io.report(2, "dumpling: {e}") }
-
-  if contest.game.is_over() {
-    show(contest.game, names)
-    Console.print(narration.outcome(contest.game, names))
-    decider = review.deciding_move(contest.game)
-    Console.print("\n{narration.post_mortem(contest.game, decider, names)}")
-  } else {
-    Console.print("The pot is left to boil. Goodbye!")
-  }
+  contest = Contest.new(dealt.pot, names.computer_cook)
+  play_games(contest, names) catch e { return io.report(2, "dumpling: {e}") }
 
   0
+}
+
+// Plays the game, and then again from any turn of the latest one, until a person leaves.
+fn play_games(take first: Contest, names: Names) {
+  var contest = first
+  loop {
+    play(edit contest, names)
+    if not contest.game.is_over() {
+      Console.print("The pot is left to boil. Goodbye!")
+      return
+    }
+
+    decider = show_ending(contest.game, names)
+    offered = review.turn_to_offer(decider, contest.computer_cook)
+    number = ask_for_turn(contest.game, offered) else return
+    contest = contest.before_turn(number)
+    Console.print("\n{narration.playing_again(number, contest.guarantee)}")
+  }
 }
 
 // Plays until the game is over, or a person leaves.
@@ -134,6 +136,40 @@ fn ask(game: Game, names: Names) -> Move? {
         Console.print(narration.rules())
         show(game, names)
       }
+    }
+  }
+}
+
+// Returns the move that it names as deciding the game.
+fn show_ending(game: Game, names: Names) -> Decider? {
+  require game.is_over()
+
+  // The ending that's printed is about the move that was found in that game.
+  claim before narration.post_mortem(told, named, _) {
+    last review.deciding_move(reviewed) returned found and reviewed == told and found == named
+  }
+
+  claim after narration.post_mortem(_, _, _) returned text { Console.print("\n{text}") called }
+
+  show(game, names)
+  Console.print(narration.outcome(game, names))
+  decider = review.deciding_move(game)
+  Console.print("\n{narration.post_mortem(game, decider, names)}")
+  decider
+}
+
+// Asks which turn of a finished game to play again from. Returns none if the person quits, or the
+// input ends.
+fn ask_for_turn(game: Game, offered: Int) -> Int? {
+  Console.print("")
+  loop {
+    Console.print(narration.offer(offered))
+    line = try io.read_stdin_line(system.no_limit)
+    match command.parse_request(line.utf8_lossy(), offered, game.history.size) {
+      :again(number) => return number
+      :quit => return none
+      :no_such_turn => Console.print(narration.turn_range(game))
+      :not_understood => {}
     }
   }
 }

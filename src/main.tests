@@ -13,6 +13,10 @@ fn lines_starting(text: Str, starts: [Str]) -> List<Str> {
   text.lines().filter(line => starts.any(start => line.starts_with(start)))
 }
 
+fn offer(turn: Int) -> Text {
+  "Type again to play from turn {turn}, again N for turn N, or quit."
+}
+
 test "a game against the computer" with scenarios {
   with_tool(() => {
     text = output("-n 5 -s 1", "a\nb\n")
@@ -102,6 +106,8 @@ test "it asks before it waits for a line" with scenarios {
     process = start_command("-n 1")
     expect becomes_true(1s, () => process.stdout().ends_with("Your move?\n"))
     process.type_text("a\n")
+    expect becomes_true(1s, () => process.stdout().ends_with("\n\n{offer(1)}\n"))
+    process.type_text("quit\n")
     expect process.wait_for_exit(1s) == 0
     expect process.stdout().contains("You won, 3 to 0.")
   })
@@ -115,11 +121,11 @@ test "wrong options are refused" with scenarios {
   })
 }
 
-// The lines that close a game, without the picture.
+// The lines that close a game, without the picture and the prompt that follows them.
 fn ending(arguments: Str, input: Str) -> List<Text> {
   lines = output(arguments, input).lines().map(line => Text(line))
   at = lines.find_where(line => line.starts_with("The move that")) else panic("no move is named")
-  [lines[at - 2], lines[at]] + lines[at + 13..]
+  [lines[at - 2], lines[at]] + lines[at + 13..lines.size - 2]
 }
 
 // Turn 1 gave the win away, which looking ahead doesn't see.
@@ -277,6 +283,153 @@ test "of two people, a hint is for the one who's to move" with scenarios {
         g      Cook 1 by 9
         water  Cook 1 by 15
       Cook 2, your move?
+      """)
+  })
+}
+
+// The lines that tell how the games went, from the first ending's prompt on.
+fn afterward(arguments: Str, input: Str) -> List<Text> {
+  text = output(arguments, input)
+  at = text.find_bytes("\nType again") else panic("no game ended")
+  starts = ["Type", "That game", "Playing", "Turn ", "The ", "It's", "You won", "Cook 1 won"]
+  lines_starting(text[at..], starts).map(line => Text(line))
+}
+
+test "again goes back to the deciding move, each time in the latest game" with scenarios {
+  with_tool(() => {
+    expect afterward("-n 12 -s 3", "h\nc-d\ng\nk\nagain\nl\nk\nf\nagain\nc\ng\nj\nquit\n") == [
+      offer(5),
+      "Playing again from turn 5.",
+      "Turn 5. You scooped l for 2 points.",
+      "Turn 6. The computer scooped e for 2 points.",
+      "Turn 7. You scooped k for 3 points.",
+      "Turn 8. The computer scooped j for 5 points.",
+      "Turn 9. You scooped f for 1 point.",
+      "It's a tie, at 12 each.",
+      "The move that decided it: turn 3, when you scooped c-d.",
+      offer(3),
+      "Playing again from turn 3.",
+      "Turn 3. You scooped c for 1 point.",
+      "Turn 4. The computer scooped a-b for 6 points.",
+      "Turn 5. You scooped g for 2 points.",
+      "Turn 6. The computer scooped i for 1 point.",
+      "Turn 7. You scooped j for 5 points.",
+      "Turn 8. The computer scooped e-f for 3 points.",
+      "You won, 8 to 6.",
+      "The move that decided it: turn 1, when you scooped h.",
+      offer(1),
+    ]
+  })
+}
+
+test "a guarantee from the kept turns stands, and only a larger one is announced" with scenarios {
+  with_tool(() => {
+    input = "e\nf\nc\nh\nAgain  4\nc\nh\nagain 3\nf\nc-d\nk\nm\n"
+    expect afterward("-n 13 -s 111", input) == [
+      offer(1),
+      "Playing again from turn 4.",
+      "The computer's guarantee stands: it will finish at least 1 point ahead.",
+      "Turn 4. The computer scooped g for 5 points.",
+      "Turn 5. You scooped c for 2 points.",
+      "Turn 6. The computer poured cold water. The pot settles, and the submerged sink.",
+      "The computer announces: \"I will finish at least 3 points ahead.\"",
+      "Turn 7. You scooped h for 3 points.",
+      "Turn 8. The computer scooped l-m for 3 points.",
+      "The computer won, 13 to 8.",
+      "The move that decided it: turn 1, when you scooped e.",
+      offer(1),
+      "Playing again from turn 3.",
+      "The computer's guarantee stands: it will finish at least 1 point ahead.",
+      "Turn 3. You scooped f for 3 points.",
+      "Turn 4. The computer scooped g for 5 points.",
+      "Turn 5. You scooped c-d for 3 points.",
+      "Turn 6. The computer poured cold water. The pot settles, and the submerged sink.",
+      "Turn 7. You scooped k for 1 point.",
+      "Turn 8. The computer scooped l for 2 points.",
+      "Turn 9. You scooped m for 1 point.",
+      "The computer won, 10 to 9.",
+      "The move that decided it: turn 1, when you scooped e.",
+      offer(1),
+    ]
+  })
+}
+
+test "a margin is announced afresh if its turn wasn't kept" with scenarios {
+  with_tool(() => {
+    expect afterward("-n 8 -s 6", "b\na\nagain 3\nwater\nc-d\nagain 2\nquit\n") == [
+      offer(1),
+      "Playing again from turn 3.",
+      "The computer's guarantee stands: it will finish at least 3 points ahead.",
+      "Turn 3. You poured cold water. The pot settles, and the submerged sink.",
+      "Turn 4. The computer scooped a for 5 points.",
+      "Turn 5. You scooped c-d for 3 points.",
+      "Turn 6. The computer scooped e for 1 point.",
+      "The computer won, 9 to 6.",
+      "The move that decided it: turn 1, when you scooped b.",
+      offer(1),
+      "Playing again from turn 2.",
+      "Turn 2. The computer scooped g-h for 3 points.",
+      "The computer announces: \"I will finish at least 3 points ahead.\"",
+      "The pot is left to boil. Goodbye!",
+    ]
+  })
+}
+
+test "two people can play again too" with scenarios {
+  with_tool(() => {
+    input = "b-c\nd-f\na\ng\nagain 2\nd-f\nwater\na\ng\nQUIT\n"
+    expect afterward("-n 7 -s 2 --two-cooks", input) == [
+      offer(3),
+      "Playing again from turn 2.",
+      "Turn 2. Cook 2 scooped d-f for 7 points.",
+      "Turn 3. Cook 1 poured cold water. The pot settles, and the submerged sink.",
+      "Turn 4. Cook 2 scooped a for 1 point.",
+      "Turn 5. Cook 1 scooped g for 1 point.",
+      "Cook 1 won, 9 to 8.",
+      "The move that decided it: turn 3, when Cook 1 poured cold water.",
+      offer(3),
+    ]
+  })
+}
+
+test "the computer's deciding move offers the turn before it, if there is one" with scenarios {
+  with_tool(() => {
+    expect afterward("-n 13 -s 569", "f-g\nh\nc-d\nl\n") == [offer(1)]
+    expect afterward("-n 15 -s 424", "l\nm\nn\nc\nd\n") == [offer(3)]
+    expect afterward("-n 1 -s 1 --computer-first", "again 2\nagain\nhelp\n") == [
+      offer(1),
+      "That game had turns 1 to 1.",
+      offer(1),
+      "Playing again from turn 1.",
+      "Turn 1. The computer scooped a for 1 point.",
+      "The computer won, 3 to 0.",
+      "The move that decided it: turn 1, when the computer scooped a.",
+      offer(1),
+      offer(1),
+    ]
+  })
+}
+
+test "after the ending, other lines get the prompt again, and quitting is silent" with scenarios {
+  last = each("", "quit\nagain\n")
+  with_tool(() => {
+    ended = output("-n 13 -s 111", "e\nf\nc\nh\n")
+    expect ended.ends_with("too large to solve.\n\n{offer(1)}\n")
+    expect output("-n 13 -s 111", "e\nf\nc\nh\nagain 9\nagain 0\nagain x\nhint\n\n{last}")
+      == ended + "That game had turns 1 to 8.\n{offer(1)}\n".repeat(3) + "{offer(1)}\n".repeat(2)
+  })
+}
+
+test "a game played again prints just what typing all its moves would" with scenarios {
+  with_tool(() => {
+    typed = output("-n 8 -s 6", "b\nwater\nc-d\n")
+    (_, some(rest)) = typed.cut_text("3 points ahead.\"\n") else panic("nothing was announced")
+    expect output("-n 8 -s 6", "b\na\nagain 3\nwater\nc-d\n").ends_with("""
+      {offer(1)}
+
+      Playing again from turn 3.
+      The computer's guarantee stands: it will finish at least 3 points ahead.
+      {rest}
       """)
   })
 }

@@ -184,3 +184,15 @@ fn ending(margin: Int) -> Text {
 fn alternative(move: Move) -> Text {
   if move is :water { "cold water" } else { "scooping {notation(move)}" }
 }
+
+pub fn offer(number: Int) -> Text {
+  "Type again to play from turn {number}, again N for turn N, or quit."
+}
+
+pub fn turn_range(game: Game) -> Text { "That game had turns 1 to {game.history.size}." }
+
+pub fn playing_again(number: Int, guarantee: Int?) -> Text {
+  start = "Playing again from turn {number}."
+  margin = guarantee else return start
+  "{start}\nThe computer's guarantee stands: it will finish at least {points(margin)} ahead."
+}

@@ -212,3 +212,9 @@ fn Decider.is_harder_than(self, other: Decider) -> Bool {
   if @is_from_lookahead() != other.is_from_lookahead() { return other.is_from_lookahead() }
   good * other_all < other_good * all
 }
+
+// The turn that's offered for playing again, so that a person gets to choose differently.
+pub fn turn_to_offer(decider: Decider?, computer_cook: Cook?) -> Int {
+  found = decider else return 1
+  if found.turn.cook == computer_cook { max(found.number - 1, 1) } else { found.number }
+}

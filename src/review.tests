@@ -190,3 +190,13 @@ test "looking ahead names its last slip, or else its hardest move if no small po
     expect (decider.number, decider.reason) == (large_turns, Reason.settled)
   }
 }
+
+test "the turn that's offered is the deciding one, or the one before the computer's" {
+  pot = sketch("5^2", cups: 2)
+  second = deciding_move(played(pot, [:water, :water, scoop(0, 0)]))
+  expect turn_to_offer(second, none) == 2
+  expect turn_to_offer(second, Cook.first) == 2
+  expect turn_to_offer(second, Cook.second) == 1
+  expect turn_to_offer(deciding_move(played(pot, [scoop(0, 0)])), Cook.first) == 1
+  expect turn_to_offer(none, none) == 1
+}

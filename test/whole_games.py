@@ -213,6 +213,14 @@ def check_ending(lines, turns):
         assert decider is None or lines[15].startswith("That led to"), lines
 
 
+def offer(verdict, turns):
+    """Gives the prompt that follows an ending with this verdict."""
+    number = 1
+    if named := re.match(r"The move that decided it: turn (\d+),", verdict):
+        number = int(named[1]) - (turns[int(named[1]) - 1].cook == "the computer") or 1
+    return f"Type again to play from turn {number}, again N for turn N, or quit."
+
+
 def not_a_move(pot):
     """Picks a line that should leave this pot as it is."""
     one, other = sorted(noise.choices(string.ascii_lowercase[:len(pot[0]) + 1], k=2))
@@ -250,13 +258,16 @@ def play(size, seed, choose, *options):
                 scores[cook] += gain
             elif "announces" in line:
                 announced.append((len(turns), line))
+            elif line.startswith("Type again"):
+                print("quit", file=game.stdin, flush=True)
     assert game.returncode == 0 and not moves(pot), command
     assert announced == announcements(turns), (command, announced)
     accounts = [line for number, turn in enumerate(turns, 1) for line in account(number, turn)]
     assert [line for line in lines if re.match(r"Turn |  (Pop!|The|That) ", line)] == accounts, command
     last_score = max(at for at, line in enumerate(lines) if line.startswith("Score:"))
     assert lines[last_score + 1] == outcome(scores), command
-    check_ending(lines[last_score + 1:], turns)
+    check_ending(lines[last_score + 1:-2], turns)
+    assert lines[-2:] == ["", offer(lines[last_score + 3], turns)], command
     us, them = reversed(cooks) if cooks[0] == "the computer" else cooks
     return "\n".join(lines), scores[us] - scores[them]
 
