@@ -29,6 +29,8 @@ then you're shown the move that decided it. After that, type one of these, or `q
 - `again` plays the same deal again from the deciding move, or from your turn before it if that move
   was the computer's. `again 3` plays from turn 3. The earlier turns are kept, and so is any margin
   that the computer announced in them. You can go back as often as you like, into the latest game.
+- `turns` lists the game, with who would win after each turn. Under a move that another beats, it
+  gives the best one.
 
 With 12 or fewer dumplings left, the computer plays perfectly, and announces any winning margin that
 it's sure of. With more, it looks eight turns ahead. So a deal of more than 12 may be unwinnable,

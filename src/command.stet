@@ -78,13 +78,14 @@ pub fn notation(move: Move) -> Text {
 }
 
 // What a line asks for after the ending.
-pub type Request = again(Int) | quit | no_such_turn | not_understood
+pub type Request = again(Int) | turns | quit | no_such_turn | not_understood
 
 // `again` by itself asks for the turn that was offered.
 pub fn parse_request(line: Str, offered: Int, turn_count: Int) -> Request {
   text = line.lower_ascii()
   match text.words().list() {
     ["quit"] => :quit
+    ["turns"] => :turns
     ["again"] => :again(offered)
     ["again", word]
         if word.bytes.parse_digits(10) is some(number) and 1 <= number <= turn_count => {

@@ -88,6 +88,8 @@ test request_after_eight_turns {
   "again x"                    => :no_such_turn
   "again 2 3"                  => :no_such_turn
   "again 18446744073709551619" => :no_such_turn
+  "TURNS "                     => :turns
+  "turns 3"                    => :not_understood
   " Quit"                      => :quit
   "quit now"                   => :not_understood
   "again3"                     => :not_understood

@@ -61,7 +61,7 @@ fn play_games(take first: Contest, names: Names) {
 
     decider = show_ending(contest.game, names)
     offered = review.turn_to_offer(decider, contest.computer_cook)
-    number = ask_for_turn(contest.game, offered) else return
+    number = ask_for_turn(contest.game, offered, names) else return
     contest = contest.before_turn(number)
     Console.print("\n{narration.playing_again(number, contest.guarantee)}")
   }
@@ -160,7 +160,7 @@ fn show_ending(game: Game, names: Names) -> Decider? {
 
 // Asks which turn of a finished game to play again from. Returns none if the person quits, or the
 // input ends.
-fn ask_for_turn(game: Game, offered: Int) -> Int? {
+fn ask_for_turn(game: Game, offered: Int, names: Names) -> Int? {
   Console.print("")
   loop {
     Console.print(narration.offer(offered))
@@ -168,6 +168,7 @@ fn ask_for_turn(game: Game, offered: Int) -> Int? {
     match command.parse_request(line.utf8_lossy(), offered, game.history.size) {
       :again(number) => return number
       :quit => return none
+      :turns => Console.print(narration.list_of_turns(study.lessons(game), names))
       :no_such_turn => Console.print(narration.turn_range(game))
       :not_understood => {}
     }

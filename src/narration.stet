@@ -7,7 +7,7 @@ import ./picture { letter }
 import ./pot { Dumpling, Filling, Move, ladle_size, last_dumpling_bonus }
 import ./review { Decider }
 import ./solver { best_margin }
-import ./study { Figure }
+import ./study { Figure, Lesson }
 
 pub data Names { computer_cook: Cook? }
 
@@ -78,6 +78,19 @@ pub fn prompt(game: Game, names: Names) -> Text {
 pub fn hint(figures: [Figure], names: Names) -> Text {
   rows = figures.map(figure => "  {notation(figure.move).pad_end(7)}{who_wins(figure, names)}")
   "Who would win after each move, with perfect play:\n{rows.join("\n")}"
+}
+
+pub fn list_of_turns(lessons: [Lesson], names: Names) -> Text {
+  var lines: List<Text> = ["Who would win after each turn, with perfect play:"]
+  for at, lesson in lessons {
+    deed = "{names.capitalized(lesson.played.cook)} {action(lesson.played.move)}"
+    lines.push("Turn {at + 1}. {deed}: {who_wins(lesson.played, names)}.")
+    if lesson.better is some(better) {
+      lines.push("  Best was {notation(better.move)}: {who_wins(better, names)}.")
+    }
+  }
+
+  lines.join("\n")
 }
 
 fn who_wins(figure: Figure, names: Names) -> Text {
@@ -186,7 +199,7 @@ fn alternative(move: Move) -> Text {
 }
 
 pub fn offer(number: Int) -> Text {
-  "Type again to play from turn {number}, again N for turn N, or quit."
+  "Type again to play from turn {number}, again N for turn N, turns for a list, or quit."
 }
 
 pub fn turn_range(game: Game) -> Text { "That game had turns 1 to {game.history.size}." }

@@ -48,3 +48,22 @@ test "following the hint finishes at least as well as it said, whatever the othe
 
   expect game.is_over() and promised.all(lead => game.lead(cook) >= lead)
 }
+
+test "each turn's lesson has the figures of the hint that was there to be had" (
+  layout: Layout,
+  cups: Cups,
+  choices: [u8; 17],
+) {
+  var game = Game.new(padded(layout, each(8, 14), cups)), expected = List<Lesson>()
+  for choice in choices {
+    if game.is_over() { break }
+    move = pick(game.pot, choice)
+    figures = hint(game)
+    played = figures.first_where(figure => figure.move == move) else panic("a move is missing")
+    is_beaten = figures.any(figure => figure.lead > played.lead)
+    expected.push(Lesson { played, better: if is_beaten { figures.first() } else { none } })
+    game.play(move)
+  }
+
+  expect game.is_over() and lessons(game) == expected
+}

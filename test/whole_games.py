@@ -218,7 +218,7 @@ def offer(verdict, turns):
     number = 1
     if named := re.match(r"The move that decided it: turn (\d+),", verdict):
         number = int(named[1]) - (turns[int(named[1]) - 1].cook == "the computer") or 1
-    return f"Type again to play from turn {number}, again N for turn N, or quit."
+    return f"Type again to play from turn {number}, again N for turn N, turns for a list, or quit."
 
 
 def not_a_move(pot):
