@@ -21,8 +21,13 @@ status=0
 expect_text 'dumpling: '
 
 # Trying every letter in turn always finds a move, and a game has at most 29 turns.
-for _ in $(seq 29); do printf '%s\n' a b c d e f g h i j k l m n o p q r s t u v w x y z; done > in
+for _ in $(seq 29); do printf '%s\n' a b c d e f g h i j k l m n o p q r s t u v w x y z; done > moves
+{ echo hint; cat moves; printf '\377\000\nturns\nagain 9\n'; cat moves; } > in
 "$PROGRAM" -n 26 -s 1 < in > out
 expect_text 'too large to solve'
 expect_text 'The computer won'
 expect_text 'The move that decided it'
+expect_text 'Who would win after each move'
+expect_text 'Who would win after each turn'
+expect_text 'Playing again from turn 9.'
+[ "$(grep -c 'The computer won' out)" = 2 ] || { echo 'expected two endings'; exit 1; }

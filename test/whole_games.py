@@ -192,6 +192,10 @@ def deciding_number(turns):
     return min((number for number in reversed(shares) if shares[number] < 1), key=shares.get, default=None)
 
 
+def deed(turn):
+    return "poured cold water" if turn.move == "water" else f"scooped {turn.move}"
+
+
 def check_ending(lines, turns):
     """Checks the lines that follow the last score."""
     decider = deciding_number(turns)
@@ -200,8 +204,7 @@ def check_ending(lines, turns):
         return
     number = int(re.match(r"The move that decided it: turn (\d+),", lines[2])[1])
     turn = turns[number - 1]
-    deed = "poured cold water" if turn.move == "water" else f"scooped {turn.move}"
-    assert lines[2].endswith(f", when {turn.cook} {deed}."), lines
+    assert lines[2].endswith(f", when {turn.cook} {deed(turn)}."), lines
     assert read_picture(lines, len(turn.pot[0])) == turn.pot, lines
     is_certain = is_small(turns[0].pot) or (decider and is_slip(turns[decider - 1]))
     if is_small(turn.pot):
@@ -213,29 +216,88 @@ def check_ending(lines, turns):
         assert decider is None or lines[15].startswith("That led to"), lines
 
 
-def offer(verdict, turns):
-    """Gives the prompt that follows an ending with this verdict."""
-    number = 1
-    if named := re.match(r"The move that decided it: turn (\d+),", verdict):
-        number = int(named[1]) - (turns[int(named[1]) - 1].cook == "the computer") or 1
-    return f"Type again to play from turn {number}, again N for turn N, turns for a list, or quit."
+def offered_turn(verdict, turns):
+    named = re.match(r"The move that decided it: turn (\d+),", verdict)
+    number = int(named[1]) if named else 1
+    return number - 1 if number > 1 and turns[number - 1].cook == "the computer" else number
+
+
+def figure(turn, move, cooks):
+    lead, other = leads(turn)[move], cooks[cooks[0] == turn.cook]
+    return f"{turn.cook if lead > 0 else other} by {abs(lead)}" if lead else "a tie"
+
+
+def check_hint(lines, turn, cooks):
+    assert lines[0] == "Who would win after each move, with perfect play:", lines
+    if is_small(turn.pot):
+        ranked = sorted(leads(turn), key=leads(turn).get, reverse=True)
+        assert lines[1:] == [f"  {move:7}{figure(turn, move, cooks)}" for move in ranked], lines
+    else:
+        assert sorted(line.split()[0] for line in lines[1:]) == sorted(moves(turn.pot)), lines
+        assert all(line.endswith(" (estimate)") for line in lines[1:]), lines
+
+
+def check_list(lines, turns, cooks):
+    pattern = "Who would win after each turn, with perfect play:"
+    for number, turn in enumerate(turns, 1):
+        pattern += f"\nTurn {number}\\. {capitalized(turn.cook)} {deed(turn)}: "
+        if not is_small(turn.pot):
+            pattern += r".* \(estimate\)\.(\n  Best was .* \(estimate\)\.)?"
+            continue
+        pattern += f"{figure(turn, turn.move, cooks)}\\."
+        best = perfect_move(turn.pot)
+        if leads(turn)[best] > leads(turn)[turn.move]:
+            pattern += f"\n  Best was {best}: {figure(turn, best, cooks)}\\."
+    assert re.fullmatch(pattern, "\n".join(lines)), (pattern, lines)
+
+
+def check_game(lines, turns, kept, announced, scores):
+    """Checks the lines of a game that began after `kept` turns, and returns the turn on offer."""
+    assert announced == announcements(turns), announced
+    told = list(enumerate(turns, 1))[kept:]
+    accounts = [line for number, turn in told for line in account(number, turn)]
+    assert [line for line in lines if re.match(r"Turn |  (Pop!|The|That) ", line)] == accounts, lines
+    last_score = max(at for at, line in enumerate(lines) if line.startswith("Score:"))
+    assert lines[last_score + 1] == outcome(scores), lines
+    check_ending(lines[last_score + 1:-2], turns)
+    number = offered_turn(lines[last_score + 3], turns)
+    prompt = f"Type again to play from turn {number}, again N for turn N, turns for a list, or quit."
+    assert lines[-2:] == ["", prompt], lines
+    return number
+
+
+def opening(number, announced):
+    """Gives the lines before the first picture of a game that's played again."""
+    stands = [
+        "The computer's guarantee stands: it will finish " + line[line.index("at least"):-1]
+        for _, line in announced[-1:]
+    ]
+    return ["", f"Playing again from turn {number}.", *stands, ""]
 
 
 def not_a_move(pot):
     """Picks a line that should leave this pot as it is."""
     one, other = sorted(noise.choices(string.ascii_lowercase[:len(pot[0]) + 1], k=2))
     scoop = one if one == other else f"{one}-{other}"
-    return noise.choice([line for line in [scoop, "water", "help", "", "?!"] if line not in moves(pot)])
+    lines = [scoop, "water", "help", "", "?!", "turns", "again"]
+    return noise.choice([line for line in lines if line not in moves(pot)])
 
 
-def play(size, seed, choose, *options):
+def reply(game, typed, last):
+    """Types a line, and returns what's printed before the line `last`."""
+    print(typed, file=game.stdin, flush=True)
+    return list(iter(lambda: next(game.stdout).rstrip("\n"), last))
+
+
+def play(size, seed, choose, *options, replays=0):
     """Plays a game, checks what's printed against the rules, and returns that and our lead.
 
-    Of two people, we're the first.
+    Of two people, we're the first. With `replays`, it goes back that many times, checks every
+    game, and returns the last.
     """
     command = [os.environ["PROGRAM"], "-n", str(size), "-s", str(seed), *options]
     cooks = COOKS[options]
-    lines, pot, scores, turns, announced = [], None, dict.fromkeys(cooks, 0), [], []
+    lines, pot, scores, turns, announced, kept = [], None, dict.fromkeys(cooks, 0), [], [], 0
     with subprocess.Popen(command, stdin=subprocess.PIPE, stdout=subprocess.PIPE, text=True) as game:
         for line in game.stdout:
             line = line.rstrip("\n")
@@ -249,6 +311,9 @@ def play(size, seed, choose, *options):
                 assert line == "Score: " + ", ".join(f"{who} {scores[who]}" for who in cooks), command
             elif line.endswith("our move?"):
                 assert line == ("Your move?" if cook == "you" else f"{cook}, your move?"), command
+                if noise.random() < 0.3:
+                    turn = Turn(cook, pot, scores[cook] - scores[other], None)
+                    check_hint(reply(game, "hint", line), turn, cooks)
                 typed = not_a_move(pot) if noise.random() < 0.3 else choose(pot)
                 print(typed, file=game.stdin, flush=True)
             elif told := re.match(r"Turn \d+\. .* (?:scooped (\S+)|poured)", line):
@@ -259,15 +324,22 @@ def play(size, seed, choose, *options):
             elif "announces" in line:
                 announced.append((len(turns), line))
             elif line.startswith("Type again"):
-                print("quit", file=game.stdin, flush=True)
-    assert game.returncode == 0 and not moves(pot), command
-    assert announced == announcements(turns), (command, announced)
-    accounts = [line for number, turn in enumerate(turns, 1) for line in account(number, turn)]
-    assert [line for line in lines if re.match(r"Turn |  (Pop!|The|That) ", line)] == accounts, command
-    last_score = max(at for at, line in enumerate(lines) if line.startswith("Score:"))
-    assert lines[last_score + 1] == outcome(scores), command
-    check_ending(lines[last_score + 1:-2], turns)
-    assert lines[-2:] == ["", offer(lines[last_score + 3], turns)], command
+                offered = check_game(lines, turns, kept, announced, scores)
+                check_list(reply(game, "turns", line), turns, cooks)
+                too_late = reply(game, f"again {len(turns) + 1}", line)
+                assert too_late == [f"That game had turns 1 to {len(turns)}."], command
+                if not replays:
+                    assert game.communicate("quit\n")[0] == "", command
+                    break
+                number = noise.randint(0, len(turns))
+                print(f"again {number or ''}", file=game.stdin, flush=True)
+                kept, replays = (number or offered) - 1, replays - 1
+                pot, turns = turns[kept].pot, turns[:kept]
+                scores = {who: sum(moves(t.pot)[t.move][0] for t in turns if t.cook == who) for who in cooks}
+                announced = [(at, words) for at, words in announced if at <= kept]
+                lines = opening(kept + 1, announced)
+                assert [next(game.stdout).rstrip("\n") for _ in lines] == lines, command
+    assert game.returncode == 0 and not moves(pot) and lines[-1].startswith("Type again"), command
     us, them = reversed(cooks) if cooks[0] == "the computer" else cooks
     return "\n".join(lines), scores[us] - scores[them]
 
@@ -309,3 +381,11 @@ for size in [4, 6, 8, 10, 12, 13, 17, 26]:
         _, lead = play(size, seed, lambda pot: rng.choice(list(moves(pot))), "--two-cooks")
         results.add(sign(lead))
 assert results == {-1, 0, 1}, results
+
+# Games that are played again follow the same rules, and their endings and lists have the kept turns.
+stood = 0
+for size in [1, 5, 9, 13, 26]:
+    for options in COOKS:
+        text, _ = play(size, size, lambda pot: rng.choice(list(moves(pot))), *options, replays=3)
+        stood += "guarantee stands" in text
+assert stood
