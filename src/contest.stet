@@ -1,6 +1,6 @@
 // A game with its players: two people, or one and the computer, which keeps its word.
-import ./computer { is_small }
-import ./game { Cook, Game }
+import ./computer { is_preferred, is_small, only_one_is_preferred }
+import ./game { Cook, Game, Turn }
 import ./lookahead { margin_ahead }
 import ./pot { Move, Pot }
 import ./solver { Choice, Solver, best_margin, no_move_beats_the_best }
@@ -21,6 +21,21 @@ pub type Contest {
     is_small(@game.pot) and @computer_cook is some(cook) and final_lead(@game, cook) >= margin
   }
 
+  // The computer's moves and its guarantee follow from the turns, however the game was reached.
+  claim every turn in @game.history {
+    if turn.cook == @computer_cook { is_preferred(turn.pot, turn.move) }
+  }
+  claim @guarantee == announced_in(@game.history, @computer_cook)
+
+// The latest margin that the computer announced in these turns.
+pub spec fn announced_in(turns: [Turn], computer_cook: Cook?) -> Int? {
+  last = turns.last() else return none
+  earlier = announced_in(turns[..turns.size - 1], computer_cook)
+  sure_of = last.lead + best_margin(last.pot)
+  is_news = last.cook == computer_cook and is_small(last.pot) and sure_of > (earlier else 0)
+  if is_news { sure_of } else { earlier }
+}
+
 // The cook's lead at the end, if both cooks play their best from here on.
 pub spec fn final_lead(game: Game, cook: Cook) -> Int {
   to_come = best_margin(game.pot)
@@ -37,10 +52,31 @@ pub fn Contest.new(deal: Pot, computer_cook: Cook?) -> Contest {
 // so the computer is bound by just what it announced in those.
 pub fn Contest.before_turn(self, number: Int) -> Contest {
   require 1 <= number <= @game.history.size
+  claim result.game.deal == @game.deal, result.computer_cook == @computer_cook
+  claim result.game.history == @game.history[..number - 1]
+  claim result.guarantee == announced_in(@game.history[..number - 1], @computer_cook)
+
+  // The same cook is to move, at the same pot and with the same lead.
+  spec next = @game.history[number - 1]
+  claim result.game.to_move == next.cook, result.game.pot == next.pot
+  claim result.game.lead(next.cook) == next.lead
 
   var again = Contest.new(copy @game.deal, @computer_cook)
-  for turn in @game.history[..number - 1] {
-    if again.is_computers_turn() { _ = again.play_computer() } else { again.play_person(turn.move) }
+  for at, turn in @game.history[..number - 1] {
+    invariant again.game.deal == @game.deal and again.computer_cook == @computer_cook
+    invariant again.game.history == @game.history[..at]
+    invariant again.game.to_move == @game.history[at].cook
+    invariant again.game.pot == @game.history[at].pot
+    invariant again.game.lead(again.game.to_move) == @game.history[at].lead
+
+    if again.is_computers_turn() {
+      _ = again.play_computer()
+      proof only_one_is_preferred(turn.pot, turn.move, again.game.history[at].move)
+    } else {
+      again.play_person(turn.move)
+    }
+
+    prove again.game.history[at] == turn
   }
 
   again
@@ -90,4 +126,36 @@ pub fn Contest.play_computer(edit self) -> Int? {
   if not is_solved or margin <= (@guarantee else 0) { return none }
   @guarantee = margin
   margin
+}
+
+// Whether the two began alike and have had as many turns, and people made the same moves in both.
+spec fn has_same_moves(one: Contest, other: Contest) -> Bool {
+  one.game.deal == other.game.deal
+    and one.computer_cook == other.computer_cook
+    and one.game.history.size == other.game.history.size
+    and every at, turn in one.game.history {
+      turn.cook == one.computer_cook or turn.move == other.game.history[at].move
+    }
+}
+
+// This holds for any two contests, so it can't matter whether one of them was played again.
+pub proof fn the_same_moves_give_the_same_game(one: Contest, other: Contest) {
+  require has_same_moves(one, other)
+  claim one.game == other.game, one.guarantee == other.guarantee
+
+  the_first_turns_agree(one, other, one.game.history.size)
+  prove one.game.history == other.game.history
+}
+
+proof fn the_first_turns_agree(one: Contest, other: Contest, count: Int) {
+  require has_same_moves(one, other), 0 <= count <= one.game.history.size
+  claim every at in 0..count { one.game.history[at] == other.game.history[at] }
+
+  if count > 0 {
+    the_first_turns_agree(one, other, count - 1)
+    spec turn = one.game.history[count - 1]
+    spec twin = other.game.history[count - 1]
+    prove turn.cook == twin.cook and turn.pot == twin.pot and turn.lead == twin.lead
+    if turn.cook == one.computer_cook { only_one_is_preferred(turn.pot, turn.move, twin.move) }
+  }
 }

@@ -40,6 +40,11 @@ pub type Game {
 
   // The history runs from the deal to the game as it stands, and the pot never grows.
   claim @deal == if @history.first() is some(first) { first.pot } else { @pot }
+  claim if @history.first() is some(first) {
+    first.cook is :first and first.lead == 0
+  } else {
+    @to_move is :first and @first_score == 0
+  }
   claim every at in 1..@history.size {
     @history[at - 1].leads_to(@history[at].cook, @history[at].pot, @history[at].lead)
   }
@@ -62,17 +67,23 @@ pub fn Game.score(self, cook: Cook) -> Int {
 
 pub fn Game.lead(self, cook: Cook) -> Int { @score(cook) - @score(cook.other()) }
 
+// The turn that this move would be, if it were made now.
+pub fn Game.turn_of(self, move: Move) -> Turn {
+  Turn { cook: @to_move, pot: @pot, lead: @lead(@to_move), move }
+}
+
 pub fn Game.play(edit self, move: Move) {
   proved require @pot.allows(move)
   claim @pot == (old @pot).after(move), @deal == old @deal
   claim @to_move == (old @to_move).other(), @history.size == old @history.size + 1
+  claim @history == old @history + [(old self).turn_of(move)]
 
   // Only the cook who moved scores or pays.
   claim @score(old @to_move) == (old self).score(old @to_move) + (old @pot).gain(move)
   claim @score(@to_move) == (old self).score(@to_move)
 
   gain = @pot.gain(move)
-  @history.push(Turn { cook: @to_move, pot: @pot, lead: @lead(@to_move), move })
+  @history.push(@turn_of(move))
   if @to_move is :first { @first_score += gain } else { @second_score += gain }
   @pot = @pot.after(move)
   @to_move = @to_move.other()

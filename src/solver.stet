@@ -87,12 +87,21 @@ pub fn Solver.best_move(edit self, pot: Pot) -> Choice {
   decreases (pot.turns_left(), 1)
   claim pot.allows(result.move) and result.margin == margin_of(pot, result.move)
   claim result.margin == best_margin(pot)
+  claim any chosen, move in pot.moves() {
+    move == result.move
+      and every earlier in 0..chosen { margin_of(pot, pot.moves()[earlier]) < result.margin }
+  }
 
   moves = pot.moves()
   var best = @rate(pot, moves[0])
   for at in 1..moves.size {
     // The loop follows the definition of best_margin, a move at a time.
     invariant best.margin == best_of_first(pot, at)
+    invariant every earlier in 0..at { margin_of(pot, moves[earlier]) <= best.margin }
+    invariant any chosen in 0..at {
+      moves[chosen] == best.move
+        and every earlier in 0..chosen { margin_of(pot, moves[earlier]) < best.margin }
+    }
 
     choice = @rate(pot, moves[at])
     if choice.margin > best.margin { best = choice }
