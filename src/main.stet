@@ -51,6 +51,28 @@ fn main() -> u8 {
 
 // Plays the game, and then again from any turn of the latest one, until a person leaves.
 fn play_games(take first: Contest, names: Names) {
+  // The first game is the one that was dealt, and each later one is what going back gave.
+  claim before play(played, named) {
+    named == names
+      and played.computer_cook == first.computer_cook
+      and played.game.deal == first.game.deal
+      and if Contest.before_turn never called {
+        played.game == first.game
+      } else {
+        last Contest.before_turn(_, _) returned again and again.game == played.game
+      }
+  }
+
+  // It goes back into the game that just ended, to the turn that was asked for.
+  claim before Contest.before_turn(finished, number) {
+    last ask_for_turn(ended, _, _) returned asked and ended == finished.game and asked == number
+  }
+
+  // The guarantee that's said to stand is the one that binds the computer in the new game.
+  claim before narration.playing_again(_, guarantee) {
+    last Contest.before_turn(_, _) returned again and again.guarantee == guarantee
+  }
+
   var contest = first
   loop {
     play(edit contest, names)
@@ -69,6 +91,9 @@ fn play_games(take first: Contest, names: Names) {
 
 // Plays until the game is over, or a person leaves.
 fn play(edit contest: Contest, names: Names) {
+  claim contest.game.deal == old contest.game.deal
+  claim contest.computer_cook == old contest.computer_cook
+
   // A person is asked about the game that was just shown.
   claim before ask(game, _) { last show(shown, _) returned _ and shown == game }
 
