@@ -75,7 +75,7 @@ The computer:
   that you then play, and the cook whom it favors. What each cook is called is only tested.
 - The computer finishes at least as far ahead as the margin that it guarantees, whatever you do, and
   never lowers or withdraws that margin. Each new margin is printed before you're next asked to
-  move, and no other margin is announced.
+  move, and no other margin is announced. Going back leaves behind what it announced later.
 
 The move that decided it, where a slip is a move that gave away a win or a tie:
 
@@ -92,12 +92,33 @@ The move that decided it, where a slip is a move that gave away a win or a tie:
 - The ending gives that turn's number and draws that turn's pot. The rest of its words, with the
   margins, the counts and any mention of an estimate, are only tested.
 
+Hints and the list of turns. This covers the figures as they're worked out, and printing them is
+only tested:
+
+- A hint has each legal move once, best first, and starts with the move that the computer would play.
+- A figure counts the scores so far. With 12 or fewer left it's that of perfect play. With more it's
+  that of the next eight turns, and just those are marked as estimates.
+- With 12 or fewer left, if you keep playing the hint's first move, you finish at least as well as
+  its figure said, whatever the other cook does.
+- The list has each turn's figure, in order. It adds the hint's first move just when that's better.
+- `hint` and `turns` can only read the game, so they can't change it.
+
+Playing again:
+
+- Going back to a turn of the latest game keeps the deal, the players and just the earlier turns.
+  The computer is bound by the last margin that it announced in those, and by none that came later.
+  Which turn a line stands for is only tested.
+- Two games on one deal, in which people made the same moves, have the same pots, scores, computer's
+  moves and guarantee, whether or not either was played again. The ending is worked out from the
+  game alone.
+
 ## What's only tested
 
 Besides tests of each part, the built program plays whole games against a second copy of the rules
 in Python, as the computer's opponent and as two people. That copy checks the forecast, each
-picture, score and announcement, the account of each turn and the ending. It doesn't look ahead, so
-it takes the computer's moves and the ending's numbers on trust while more than 12 are left.
+picture, score and announcement, the account of each turn and the ending. It also asks for hints and
+lists, and plays games again. It doesn't look ahead, so it takes the computer's moves, the figures
+and the ending's numbers on trust while more than 12 are left.
 
 - Which moves are legal, the fillings' points and times, and the size of the bonus. The pot is
   compared with a timetable too.
@@ -106,6 +127,7 @@ it takes the computer's moves and the ending's numbers on trust while more than 
 - Which move is named by looking ahead, and the margins and counts that are shown with it.
 - How the deal is chosen, and which of two equally good moves is played or shown.
 - That every legal move can be typed, and that any other line is refused.
+- Which turn is offered after the ending, and that a guarantee that stands is printed.
 - That the ending is shown at all, and the rest of the wording.
 - That the program doesn't crash, and answers in good time. A deal can take a few seconds. Indexes,
   arithmetic and some preconditions are checked as it runs, and a failed check would stop it.
