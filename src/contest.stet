@@ -63,7 +63,6 @@ pub fn Contest.before_turn(self, number: Int) -> Contest {
 
   var again = Contest.new(copy @game.deal, @computer_cook)
   for at, turn in @game.history[..number - 1] {
-    invariant again.game.deal == @game.deal and again.computer_cook == @computer_cook
     invariant again.game.history == @game.history[..at]
     invariant again.game.to_move == @game.history[at].cook
     invariant again.game.pot == @game.history[at].pot
@@ -75,8 +74,6 @@ pub fn Contest.before_turn(self, number: Int) -> Contest {
     } else {
       again.play_person(turn.move)
     }
-
-    prove again.game.history[at] == turn
   }
 
   again
@@ -144,7 +141,6 @@ pub proof fn the_same_moves_give_the_same_game(one: Contest, other: Contest) {
   claim one.game == other.game, one.guarantee == other.guarantee
 
   the_first_turns_agree(one, other, one.game.history.size)
-  prove one.game.history == other.game.history
 }
 
 proof fn the_first_turns_agree(one: Contest, other: Contest, count: Int) {

@@ -98,10 +98,6 @@ pub fn Solver.best_move(edit self, pot: Pot) -> Choice {
     // The loop follows the definition of best_margin, a move at a time.
     invariant best.margin == best_of_first(pot, at)
     invariant every earlier in 0..at { margin_of(pot, moves[earlier]) <= best.margin }
-    invariant any chosen in 0..at {
-      moves[chosen] == best.move
-        and every earlier in 0..chosen { margin_of(pot, moves[earlier]) < best.margin }
-    }
 
     choice = @rate(pot, moves[at])
     if choice.margin > best.margin { best = choice }

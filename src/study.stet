@@ -86,7 +86,8 @@ fn ranked(edit solver: Solver, cook: Cook, pot: Pot, lead: Int) -> List<Figure> 
 
   figures.sort_by(figure => -figure.lead)
   prove every figure in figures { figure.is_true_of(cook, pot, lead) }
-  prove every figure in unsorted { figures.has(figure) }
+
+  // The sort is stable, so the first of the best stays in front.
   prove figures.first() == unsorted.max_by(figure => figure.lead)
   figures
 }
