@@ -514,3 +514,48 @@ test "the list is of the latest game, with its kept turns" with scenarios {
     ]
   })
 }
+
+// The rows of the hint that's asked for after this input.
+fn hinted(arguments: Str, input: Str) -> List<Text> {
+  lines = output(arguments, "{input}hint\n").lines()
+  at = lines.find_where(line => line.starts_with("Who would win")) else panic("there's no hint")
+  lines[at + 1..lines.size - 2].map(line => Text(line))
+}
+
+test "a hint in a game that's played again counts the kept turns' scores" with scenarios {
+  with_tool(() => {
+    expect hinted("-n 12 -s 3", "h\nc-d\ng\nk\nagain\n") == [
+      "  l      a tie",
+      "  water  the computer by 2",
+      "  e      the computer by 6",
+      "  g      the computer by 6",
+      "  i      the computer by 6",
+    ]
+
+    expect hinted("-n 13 -s 111", "e\nf\nc\nh\nagain 4\n") == [
+      "  c-d    the computer by 1",
+      "  h      the computer by 1",
+      "  c      the computer by 3",
+      "  k      the computer by 3",
+      "  d      the computer by 5",
+      "  water  the computer by 7",
+    ]
+
+    expect hinted("-n 13 -s 569", "f-g\nh\nc-d\nl\nagain\n") == [
+      "  f      you by 1 (estimate)",
+      "  f-g    you by 1 (estimate)",
+      "  g      the computer by 1 (estimate)",
+      "  b      the computer by 4 (estimate)",
+      "  water  the computer by 6 (estimate)",
+    ]
+
+    expect hinted("-n 8 -s 6", "b\na\nagain 3\n") == [
+      "  a      the computer by 3",
+      "  water  the computer by 3",
+      "  c-d    the computer by 7",
+      "  d      the computer by 7",
+      "  c      the computer by 9",
+      "  f      the computer by 9",
+    ]
+  })
+}
