@@ -69,6 +69,7 @@ pub fn Contest.before_turn(self, number: Int) -> Contest {
     invariant again.game.lead(again.game.to_move) == @game.history[at].lead
 
     if again.is_computers_turn() {
+      // allow(slow-guard): one look along the row is nothing beside the search.
       _ = again.play_computer()
       proof only_one_is_preferred(turn.pot, turn.move, again.game.history[at].move)
     } else {
