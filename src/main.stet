@@ -35,6 +35,13 @@ fn main() -> u8 {
       }
   }
 
+  // The ending that's printed is about the move that was found in that game.
+  claim before narration.post_mortem(game, decider, _) {
+    last review.deciding_move(reviewed) returned found and reviewed == game and found == decider
+  }
+
+  claim after narration.post_mortem(_, _, _) returned text { Console.print("\n{text}") called }
+
   options = cli.read<Options>("dumpling") catch e { return cli.report(e) }
   seed = options.seed else Random.below(100_000)
   names = Names { computer_cook: options.computer_cook() }
@@ -168,13 +175,6 @@ fn ask(game: Game, names: Names) -> Move? {
 // Returns the move that it names as deciding the game.
 fn show_ending(game: Game, names: Names) -> Decider? {
   require game.is_over()
-
-  // The ending that's printed is about the move that was found in that game.
-  claim before narration.post_mortem(told, named, _) {
-    last review.deciding_move(reviewed) returned found and reviewed == told and found == named
-  }
-
-  claim after narration.post_mortem(_, _, _) returned text { Console.print("\n{text}") called }
 
   show(game, names)
   Console.print(narration.outcome(game, names))
