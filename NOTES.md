@@ -1,7 +1,11 @@
 # Notes
 
 ## Open questions
-None.
+- What should the gentle computer announce? The ticket's words don't say, but it announces a margin
+  in one of the ticket's cases. The margin of perfect play would break rule 5: in
+  `-n 12 -s 3 --gentle` it would promise 4 after `a`, and then lose by 2 to `h`, `e-f` and `i-j`. So
+  it announces only what its gentle moves are sure of, and does that much less often. It looks ahead
+  to find that margin, but never to choose a move.
 
 ## Rules that must always hold
 1. Every dumpling is submerged, floating, served or burst, and the count never changes. One that's
@@ -9,7 +13,8 @@ None.
 2. I score just what I scoop, and pay just for what bursts right after my own move. No dumpling is
    counted twice.
 3. Every game ends, and until it does I have a move to make.
-4. In a small pot, the computer plays a move that no other move beats.
+4. In a small pot, the computer plays a move that no other move beats. With `--gentle` it instead
+   plays the move that scores the most right now, in a pot of any size.
 5. Once the computer announces a guaranteed margin, it finishes at least that far ahead, whatever I
    do. In a game that's played again, that covers what it announced in the kept turns, and not what
    it announced later in the finished game.
@@ -23,6 +28,8 @@ None.
 11. With 12 or fewer left, if I keep playing the hint's first move, I finish at least as well as its
     figure said.
 12. `hint` and `turns` change nothing.
+13. `--gentle` doesn't change the deal, or how the forecast, hints, the list of turns and the ending
+    measure moves.
 
 ## Other rules
 - Cold water delays everything that's still in the pot. Floaters get no nearer to bursting, and
@@ -37,7 +44,9 @@ None.
   In a pot of three or fewer, whoever starts can take everything.
 - The same seed and options give the same pot, and the same moves then give the same game.
 - The computer announces only a win, and again only when the margin grows. It says nothing on the
-  move that ends the game.
+  move that ends the game, or on one that it makes with more than 12 left.
+- The gentle computer's margin is the least that it can finish with by playing gently to the end. So
+  a hint or the list of turns may show it further ahead than it has announced.
 - The deciding move is the last one that gave away a win or a tie. If none did, it's the one that
   kept the result when the smallest share of the moves would have. If there's none of those either,
   it's the last move in a large pot, or a small pot is said to have been decided by the deal.
