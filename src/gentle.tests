@@ -1,0 +1,26 @@
+import ./sketch { scoop, sketch }
+
+test "it takes the most points, even if that stirs up a prize for the other cook" {
+  late = "1. 1_20 ".repeat(each(0, 11))
+  expect choose(sketch("5_9 2^3 1. 1^4 {late}")) == scoop(1, 1)
+}
+
+test "it counts the floaters that would burst" {
+  expect choose(sketch("5^2 1. 3^1 1_9")) == scoop(2, 2)
+}
+
+test "of equal scoops it takes the one furthest left, even if another is shorter" {
+  expect choose(sketch("1^4 2^3 1. 3^2")) == scoop(0, 1)
+  expect choose(sketch("2^3 2^3 2^3 2^3")) == scoop(0, 2)
+}
+
+test "it counts the last good dumpling" {
+  expect choose(sketch("5^2 1. 3^1")) == scoop(0, 0)
+  expect choose(sketch("3^1 1. 3^1 1. 1^1", cups: 1)) == scoop(0, 0)
+}
+
+test "it pours water only if every scoop would cost points" {
+  expect choose(sketch("3^1 1. 3^1 1_9", cups: 1)) == scoop(0, 0)
+  expect choose(sketch("3^1 1. 3^1 1. 1^1 1_9", cups: 1)) == :water
+  expect choose(sketch("3^1 1. 3^1 1. 1^1 1_9", cups: 0)) == scoop(0, 0)
+}
