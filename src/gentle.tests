@@ -1,4 +1,6 @@
-import ./sketch { scoop, sketch }
+import ./pot { Cups }
+import ./sketch { Layout, laid_out, scoop, sketch }
+import ./solver { Solver }
 
 test "it takes the most points, even if that stirs up a prize for the other cook" {
   late = "1. 1_20 ".repeat(each(0, 11))
@@ -23,4 +25,25 @@ test "it pours water only if every scoop would cost points" {
   expect choose(sketch("3^1 1. 3^1 1_9", cups: 1)) == scoop(0, 0)
   expect choose(sketch("3^1 1. 3^1 1. 1^1 1_9", cups: 1)) == :water
   expect choose(sketch("3^1 1. 3^1 1. 1^1 1_9", cups: 0)) == scoop(0, 0)
+}
+
+test "its sure margin allows for the slips that it has yet to make" {
+  // Each cook gets a 5. Scooping the 1 would then end the game, but gentle play takes the 2.
+  pot = sketch("2^3 5_9 5^2 1_9")
+  var solver = Solver.new()
+  expect solver.rate(pot, choose(pot)).margin == 1
+  expect sure_margin(pot) == -1
+}
+
+test "it's never sure of more than perfect play would get after its move" (
+  layout: Layout,
+  cups: Cups,
+) {
+  pot = laid_out(layout, cups)
+  var solver = Solver.new()
+  if pot.is_empty() {
+    expect sure_margin(pot) == 0
+  } else {
+    expect sure_margin(pot) <= solver.rate(pot, choose(pot)).margin
+  }
 }
