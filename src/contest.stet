@@ -1,13 +1,18 @@
 // A game with its players: two people, or one and the computer, which keeps its word.
 import ./computer { is_preferred, is_small, only_one_is_preferred }
 import ./game { Cook, Game, Turn }
+import ./gentle
 import ./lookahead { margin_ahead }
 import ./pot { Move, Pot }
 import ./solver { Choice, Solver, best_margin, no_move_beats_the_best }
 
+// How hard the computer tries.
+pub type Strength = full | gentle
+
 pub type Contest {
   pub readonly game: Game,
   pub readonly computer_cook: Cook?,
+  pub readonly strength: Strength,
   pub readonly guarantee: Int?,  // The margin that the computer last announced.
   solver: Solver,
 }
@@ -44,8 +49,8 @@ pub spec fn final_lead(game: Game, cook: Cook) -> Int {
     + if game.to_move == cook { to_come } else { -to_come }
 }
 
-pub fn Contest.new(deal: Pot, computer_cook: Cook?) -> Contest {
-  Contest { game: Game.new(deal), computer_cook, guarantee: none, solver: Solver.new() }
+pub fn Contest.new(deal: Pot, computer_cook: Cook?, strength: Strength = :full) -> Contest {
+  Contest { game: Game.new(deal), computer_cook, strength, guarantee: none, solver: Solver.new() }
 }
 
 // The same contest as it stood before that turn. Its earlier turns are played over from the deal,
@@ -61,7 +66,7 @@ pub fn Contest.before_turn(self, number: Int) -> Contest {
   claim result.game.to_move == next.cook, result.game.pot == next.pot
   claim result.game.lead(next.cook) == next.lead
 
-  var again = Contest.new(copy @game.deal, @computer_cook)
+  var again = Contest.new(copy @game.deal, @computer_cook, @strength)
   for at, turn in @game.history[..number - 1] {
     invariant again.game.history == @game.history[..at]
     invariant again.game.to_move == @game.history[at].cook
@@ -117,13 +122,32 @@ pub fn Contest.play_computer(edit self) -> Int? {
     }
   }
 
-  is_solved = is_small(@game.pot)
-  choice = computer.best_move(edit @solver, @game.pot)
-  margin = @game.lead(@game.to_move) + choice.margin
-  @game.play(choice.move)
-  if not is_solved or margin <= (@guarantee else 0) { return none }
+  lead = @game.lead(@game.to_move)
+  plan = @strength.plan(edit @solver, @game.pot)
+  @game.play(plan.move)
+  margin = lead + (try plan.sure_margin)
+  if margin <= (@guarantee else 0) { return none }
   @guarantee = margin
   margin
+}
+
+// A move, and in a small pot, how much more than the other cook the computer is sure to score from
+// that move on, if it keeps playing at the same strength.
+data Plan { move: Move, sure_margin: Int? }
+
+fn Strength.plan(self, edit solver: Solver, pot: Pot) -> Plan {
+  require not pot.is_empty()
+
+  match self {
+    :full => {
+      best = computer.best_move(edit solver, pot)
+      Plan { move: best.move, sure_margin: if is_small(pot) { best.margin } else { none } }
+    }
+    :gentle => Plan {
+      move: gentle.choose(pot),
+      sure_margin: if is_small(pot) { gentle.sure_margin(pot) } else { none },
+    }
+  }
 }
 
 // Whether the two began alike and have had as many turns, and people made the same moves in both.

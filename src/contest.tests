@@ -27,6 +27,7 @@ fn worst_finish(contest: Contest, cook: Cook) -> Int {
     announced = next.play_computer()
     worst = worst_finish(next, cook)
     if announced is some(margin) { expect worst == margin }
+    expect (next.guarantee else 0) == max(worst, 0)
     return worst
   }
 
@@ -44,11 +45,18 @@ test "an announced margin is just what the best defense concedes" (
   cups: Cups,
   cook: Cook,
 ) {
-  _ = worst_finish(Contest.new(laid_out(layout, cups), cook), cook)
+  _ = worst_finish(Contest.new(laid_out(layout, cups), cook, each(Strength.all)), cook)
+}
+
+test "the gentle computer doesn't announce a win that it could still give away" {
+  var contest = Contest.new(sketch("2^3 5_9 5^2 1_9"), Cook.first, :gentle)
+  expect contest.play_computer() is none
+  expect worst_finish(contest, :first) == -1
 }
 
 test "nothing is guaranteed while the pot is large, however far ahead the computer is" {
-  var contest = Contest.new(sketch("5^2 5^2 5^2 " + "1. 1_9 ".repeat(10)), Cook.first)
+  pot = sketch("5^2 5^2 5^2 " + "1. 1_9 ".repeat(10))
+  var contest = Contest.new(pot, Cook.first, each(Strength.all))
   expect contest.play_computer() is none
   expect contest.game.lead(:first) == 15
 
@@ -103,7 +111,7 @@ test "going back, as often as you like, finds the contest as it stood" (
   computer_cook: Cook?,
   rounds: [([u8; 17], u8); 3],
 ) {
-  var contest = Contest.new(padded(layout, each(8, 14), cups), computer_cook)
+  var contest = Contest.new(padded(layout, each(8, 14), cups), computer_cook, each(Strength.all))
   var earlier = List<Contest>()
   for (choices, turn) in rounds {
     earlier.append(play_out(edit contest, choices))
@@ -111,6 +119,7 @@ test "going back, as often as you like, finds the contest as it stood" (
     contest = contest.before_turn(kept + 1)
     was = earlier[kept]
     expect contest.game == was.game
+    expect contest.strength == was.strength
     expect (contest.guarantee, contest.computer_cook) == (was.guarantee, computer_cook)
     earlier.truncate(kept)
   }
