@@ -3,7 +3,7 @@ import cli
 import io
 import system
 import ./command
-import ./contest { Contest }
+import ./contest { Contest, Strength }
 import ./deal { PotSize }
 import ./game { Cook, Game }
 import ./narration { Names }
@@ -17,13 +17,18 @@ data Options {
   dumplings: PotSize = 12,  // how many go in the pot; the computer solves 12 or fewer
   seed: Int?,               // deal the same pot again
   computer_first: Bool,     // let the computer start
+  gentle: Bool,             // make the computer easier to beat: it takes the most points on offer
   two_cooks: Bool,          // play against another person
-} where not (computer_first and two_cooks), "the computer doesn't play with --two-cooks"
+} where not (two_cooks and (computer_first or gentle)), "the computer doesn't play with --two-cooks"
 
 Options is cli.Cli { dumplings as "-n --dumplings", seed as "-s --seed" }
 
 fn Options.computer_cook(self) -> Cook? {
   if @two_cooks { none } else if @computer_first { Cook.first } else { Cook.second }
+}
+
+fn Options.strength(self) -> Strength {
+  if @gentle { :gentle } else { :full }
 }
 
 fn main() -> u8 {
@@ -50,7 +55,8 @@ fn main() -> u8 {
   Console.print("THE LAST GOOD DUMPLING (seed {seed})\n\n{narration.rules()}\n")
   dealt = deal.close_deal(seed, options.dumplings, names.computer_cook)
   Console.print(narration.forecast(dealt, names))
-  contest = Contest.new(dealt.pot, names.computer_cook)
+  if options.gentle { Console.print("The computer is playing gently.") }
+  contest = Contest.new(dealt.pot, names.computer_cook, options.strength())
   play_games(contest, names) catch e { return io.report(2, "dumpling: {e}") }
 
   0

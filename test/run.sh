@@ -8,6 +8,7 @@ expect_text() {
 
 "$PROGRAM" --help > out
 expect_text usage
+expect_text --gentle
 
 # Bytes that aren't text, and a very long line, are refused like any other mistake.
 { printf '\377\000\n'; head -c 100000 /dev/zero | tr '\000' a; printf '\na\n'; } > in
