@@ -16,6 +16,8 @@ COOKS = {
     (): ["you", "the computer"],
     ("--computer-first",): ["the computer", "you"],
     ("--two-cooks",): ["Cook 1", "Cook 2"],
+    ("--gentle",): ["you", "the computer"],
+    ("--gentle", "--computer-first"): ["the computer", "you"],
 }
 SOLVED = "That's with perfect play by both cooks afterward."
 BEGAN_LARGE = "That this move decided it is an estimate: the pot began too large to solve."
@@ -93,6 +95,25 @@ def perfect_move(pot):
     return max(moves(pot), key=lambda move: margin_of(pot, move))
 
 
+def gentle_move(pot):
+    gains = {move: gain for move, (gain, _) in moves(pot).items()}
+    return max(gains, key=gains.get)
+
+
+@functools.cache
+def gentle_margin(pot):
+    """Gives the least that the cook who's to move gains on the other, by playing gently."""
+    if not moves(pot):
+        return 0
+    gain, rest = moves(pot)[gentle_move(pot)]
+    return gain + min((gentle_margin(left) - lost for lost, left in moves(rest).values()), default=0)
+
+
+def best_against_gentle(pot):
+    margins = {move: gain - gentle_margin(rest) for move, (gain, rest) in moves(pot).items()}
+    return max(margins, key=margins.get)
+
+
 def is_small(pot):
     return sum(each != GONE for each in pot[0]) <= 12
 
@@ -137,13 +158,15 @@ def outcome(scores):
     return f"{capitalized(winner)} won, {high} to {low}." if high > low else f"It's a tie, at {high} each."
 
 
-def announcements(turns):
+def announcements(turns, is_gentle):
     """Lists each turn that's owed an announcement, by its number, with what the computer says."""
     owed, promised = [], 0
     for number, turn in enumerate(turns, 1):
+        if turn.cook == "the computer" and is_gentle:
+            assert turn.move == gentle_move(turn.pot), turn
         if turn.cook == "the computer" and is_small(turn.pot):
-            margin = turn.lead + best_margin(turn.pot)
-            assert turn.move == perfect_move(turn.pot), turn
+            margin = turn.lead + (gentle_margin if is_gentle else best_margin)(turn.pot)
+            assert is_gentle or turn.move == perfect_move(turn.pot), turn
             if margin > promised and number < len(turns):
                 promised = margin
                 words = f"I will finish at least {in_words(margin)} ahead."
@@ -251,9 +274,9 @@ def check_list(lines, turns, cooks):
     assert re.fullmatch(pattern, "\n".join(lines)), (pattern, lines)
 
 
-def check_game(lines, turns, kept, announced, scores):
+def check_game(lines, turns, kept, announced, scores, is_gentle):
     """Checks the lines of a game that began after `kept` turns, and returns the turn on offer."""
-    assert announced == announcements(turns), announced
+    assert announced == announcements(turns, is_gentle), announced
     told = list(enumerate(turns, 1))[kept:]
     accounts = [line for number, turn in told for line in account(number, turn)]
     assert [line for line in lines if re.match(r"Turn |  (Pop!|The|That) ", line)] == accounts, lines
@@ -324,7 +347,7 @@ def play(size, seed, choose, *options, replays=0):
             elif "announces" in line:
                 announced.append((len(turns), line))
             elif line.startswith("Type again"):
-                offered = check_game(lines, turns, kept, announced, scores)
+                offered = check_game(lines, turns, kept, announced, scores, "--gentle" in options)
                 check_list(reply(game, "turns", line), turns, cooks)
                 too_late = reply(game, f"again {len(turns) + 1}", line)
                 assert too_late == [f"That game had turns 1 to {len(turns)}."], command
@@ -389,3 +412,19 @@ for size in [1, 5, 9, 13, 26]:
         text, _ = play(size, size, lambda pot: rng.choice(list(moves(pot))), *options, replays=3)
         stood += "guarantee stands" in text
 assert stood
+
+
+def careless_then_cunning(pot):
+    is_early = sum(each == GONE for each in pot[0]) < 4 or not is_small(pot)
+    return rng.choice(list(moves(pot))) if is_early else best_against_gentle(pot)
+
+
+# The gentle computer keeps its word even to someone who knows how it plays.
+for size in [8, 12, 17, 26]:
+    announced = []
+    for seed in range(4):
+        text, lead = play(size, seed, careless_then_cunning, "--gentle")
+        margins = [int(margin) for margin in re.findall(r"at least (\d+)", text)]
+        assert all(-lead >= margin for margin in margins), text
+        announced += margins
+    assert announced, size
