@@ -1,7 +1,7 @@
 // A game with its players: two people, or one and the computer, which keeps its word.
 import ./computer { is_preferred, is_small, only_one_is_preferred }
 import ./game { Cook, Game, Turn }
-import ./gentle
+import ./gentle { best_against_gentle, gentle_margin, greediest, no_reply_beats_the_best }
 import ./lookahead { margin_ahead }
 import ./pot { Move, Pot }
 import ./solver { Choice, Solver, best_margin, no_move_beats_the_best }
@@ -21,32 +21,52 @@ pub type Contest {
     @computer_cook is some(cook) and @game.score(cook) - @game.score(cook.other()) >= margin
   }
 
-  // Until then, best play would still get it there.
+  // Until then, playing on at its strength would still get it there.
   claim if @guarantee is some(margin) {
-    is_small(@game.pot) and @computer_cook is some(cook) and final_lead(@game, cook) >= margin
+    is_small(@game.pot)
+      and @computer_cook is some(cook)
+      and final_lead(@game, cook, @strength) >= margin
   }
 
   // The computer's moves and its guarantee follow from the turns, however the game was reached.
   claim every turn in @game.history {
-    if turn.cook == @computer_cook { is_preferred(turn.pot, turn.move) }
+    if turn.cook == @computer_cook { @strength.prefers(turn.pot, turn.move) }
   }
-  claim @guarantee == announced_in(@game.history, @computer_cook)
+  claim @guarantee == announced_in(@game.history, @computer_cook, @strength)
+
+// Whether it's the move that the computer plays at this strength.
+pub spec fn Strength.prefers(self, pot: Pot, move: Move) -> Bool {
+  match self {
+    :full => is_preferred(pot, move)
+    :gentle => not pot.is_empty() and move == greediest(pot)
+  }
+}
 
 // The latest margin that the computer announced in these turns.
-pub spec fn announced_in(turns: [Turn], computer_cook: Cook?) -> Int? {
+pub spec fn announced_in(turns: [Turn], computer_cook: Cook?, strength: Strength) -> Int? {
   last = turns.last() else return none
-  earlier = announced_in(turns[..turns.size - 1], computer_cook)
-  sure_of = last.lead + best_margin(last.pot)
+  earlier = announced_in(turns[..turns.size - 1], computer_cook, strength)
+  sure_of = last.lead + margin_to_come(last.pot, strength, is_to_move: true)
   is_news = last.cook == computer_cook and is_small(last.pot) and sure_of > (earlier else 0)
   if is_news { sure_of } else { earlier }
 }
 
-// The cook's lead at the end, if both cooks play their best from here on.
-pub spec fn final_lead(game: Game, cook: Cook) -> Int {
-  to_come = best_margin(game.pot)
+// How much more than the other cook one who plays at this strength will score from here on, if the
+// other makes the most of that.
+pub spec fn margin_to_come(pot: Pot, strength: Strength, is_to_move: Bool) -> Int {
+  claim if pot.is_empty() { result == 0 }
+
+  match strength {
+    :full => if is_to_move { best_margin(pot) } else { -best_margin(pot) }
+    :gentle => if is_to_move { gentle_margin(pot) } else { -best_against_gentle(pot) }
+  }
+}
+
+// That cook's lead at the end.
+pub spec fn final_lead(game: Game, cook: Cook, strength: Strength) -> Int {
   game.score(cook)
     - game.score(cook.other())
-    + if game.to_move == cook { to_come } else { -to_come }
+    + margin_to_come(game.pot, strength, is_to_move: game.to_move == cook)
 }
 
 pub fn Contest.new(deal: Pot, computer_cook: Cook?, strength: Strength = :full) -> Contest {
@@ -58,8 +78,9 @@ pub fn Contest.new(deal: Pot, computer_cook: Cook?, strength: Strength = :full) 
 pub fn Contest.before_turn(self, number: Int) -> Contest {
   require 1 <= number <= @game.history.size
   claim result.game.deal == @game.deal, result.computer_cook == @computer_cook
+  claim result.strength == @strength
   claim result.game.history == @game.history[..number - 1]
-  claim result.guarantee == announced_in(@game.history[..number - 1], @computer_cook)
+  claim result.guarantee == announced_in(@game.history[..number - 1], @computer_cook, @strength)
 
   // The same cook is to move, at the same pot and with the same lead.
   spec next = @game.history[number - 1]
@@ -76,7 +97,10 @@ pub fn Contest.before_turn(self, number: Int) -> Contest {
     if again.is_computers_turn() {
       // allow(slow-guard): one look along the row is nothing beside the search.
       _ = again.play_computer()
-      proof only_one_is_preferred(turn.pot, turn.move, again.game.history[at].move)
+      spec replayed = again.game.history[at].move
+      prove if @strength is :full { replayed == turn.move } by {
+        only_one_is_preferred(turn.pot, turn.move, replayed)
+      }
     } else {
       again.play_person(turn.move)
     }
@@ -91,8 +115,10 @@ pub fn Contest.play_person(edit self, move: Move) {
   proved require not @is_computers_turn(), @game.pot.allows(move)
   claim @game.pot == (old @game.pot).after(move)
   claim @guarantee == old @guarantee, @computer_cook == old @computer_cook
+  claim @strength == old @strength
 
   proof no_move_beats_the_best(@game.pot, move)
+  proof no_reply_beats_the_best(@game.pot, move)
   @game.play(move)
 }
 
@@ -100,25 +126,33 @@ pub fn Contest.play_person(edit self, move: Move) {
 pub fn Contest.play_computer(edit self) -> Int? {
   require @is_computers_turn(), not @game.is_over()
   claim terminates
-  claim @computer_cook == old @computer_cook
+  claim @computer_cook == old @computer_cook, @strength == old @strength
 
   // What's announced is what's guaranteed, and no guarantee is ever lowered or withdrawn.
   claim @guarantee == if result is none { old @guarantee } else { result }
   claim if result is some(margin) { margin > (old @guarantee else 0) }
 
-  // In a small pot, the computer gives nothing away, and announces any win that it's sure of.
+  // In a small pot, the computer keeps all that its strength is sure of, and announces any such
+  // win.
   spec cook = old @game.to_move
   claim if is_small(old @game.pot) {
-    final_lead(@game, cook) == final_lead(old @game, cook)
-      and final_lead(@game, cook) <= max(@guarantee else 0, 0)
+    final_lead(@game, cook, @strength) == final_lead(old @game, cook, @strength)
+      and final_lead(@game, cook, @strength) <= max(@guarantee else 0, 0)
   }
 
-  // In a larger one, it plays a move that no other beats over the next eight turns.
+  // In a larger one, full strength plays a move that no other beats over the next eight turns.
   spec pot = old @game.pot
-  claim if not is_small(pot) {
+  claim if @strength is :full and not is_small(pot) {
     any played in pot.moves() {
       @game.pot == pot.after(played)
         and every move in pot.moves() { margin_ahead(pot, move, 8) <= margin_ahead(pot, played, 8) }
+    }
+  }
+
+  // In a pot of any size, gentle play takes the most that it can score right now.
+  claim if @strength is :gentle {
+    @game.pot == pot.after(greediest(pot)) and every move in pot.moves() {
+      (old @game).score(cook) + pot.gain(move) <= @game.score(cook)
     }
   }
 
@@ -137,6 +171,13 @@ data Plan { move: Move, sure_margin: Int? }
 
 fn Strength.plan(self, edit solver: Solver, pot: Pot) -> Plan {
   require not pot.is_empty()
+  claim pot.allows(result.move), @prefers(pot, result.move)
+  claim (result.sure_margin is not none) == is_small(pot)
+  claim if result.sure_margin is some(margin) {
+    margin == margin_to_come(pot, self, is_to_move: true)
+      and margin
+        == pot.gain(result.move) + margin_to_come(pot.after(result.move), self, is_to_move: false)
+  }
 
   match self {
     :full => {
@@ -154,6 +195,7 @@ fn Strength.plan(self, edit solver: Solver, pot: Pot) -> Plan {
 spec fn has_same_moves(one: Contest, other: Contest) -> Bool {
   one.game.deal == other.game.deal
     and one.computer_cook == other.computer_cook
+    and one.strength == other.strength
     and one.game.history.size == other.game.history.size
     and every at, turn in one.game.history {
       turn.cook == one.computer_cook or turn.move == other.game.history[at].move
@@ -177,6 +219,8 @@ proof fn the_first_turns_agree(one: Contest, other: Contest, count: Int) {
     spec turn = one.game.history[count - 1]
     spec twin = other.game.history[count - 1]
     prove turn.cook == twin.cook and turn.pot == twin.pot and turn.lead == twin.lead
-    if turn.cook == one.computer_cook { only_one_is_preferred(turn.pot, turn.move, twin.move) }
+    if turn.cook == one.computer_cook and one.strength is :full {
+      only_one_is_preferred(turn.pot, turn.move, twin.move)
+    }
   }
 }

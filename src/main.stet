@@ -40,6 +40,11 @@ fn main() -> u8 {
       }
   }
 
+  // The computer is gentle just when that was asked for.
+  claim before play_games(contest, _) {
+    last cli.read<Options> returned asked and (contest.strength is :gentle) == asked.gentle
+  }
+
   // The ending that's printed is about the move that was found in that game.
   claim before narration.post_mortem(game, decider, _) {
     last review.deciding_move(reviewed) returned found and reviewed == game and found == decider
@@ -68,6 +73,7 @@ fn play_games(take first: Contest, names: Names) {
   claim before play(played, named) {
     named == names
       and played.computer_cook == first.computer_cook
+      and played.strength == first.strength
       and played.game.deal == first.game.deal
       and if Contest.before_turn never called {
         played.game == first.game
@@ -106,6 +112,7 @@ fn play_games(take first: Contest, names: Names) {
 fn play(edit contest: Contest, names: Names) {
   claim contest.game.deal == old contest.game.deal
   claim contest.computer_cook == old contest.computer_cook
+  claim contest.strength == old contest.strength
 
   // A person is asked about the game that was just shown.
   claim before ask(game, _) { last show(shown, _) returned _ and shown == game }
