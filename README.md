@@ -36,6 +36,12 @@ With 12 or fewer dumplings left, the computer plays perfectly, and announces any
 it's sure of. With more, it looks eight turns ahead. So a deal of more than 12 may be unwinnable,
 especially when the computer starts.
 
+For a beginner, there's `--gentle`. In a pot of any size, the computer then makes the move that
+scores the most right now, counting bursts and the last good dumpling. Water counts 0. Of equal
+moves it takes the scoop that starts furthest left, then the shortest, and water last. The deal is
+the same, and the forecast, hints, the list of turns and the ending measure moves as usual, so they
+may show the computer's slips. It announces only a margin that it's sure of by playing gently.
+
 If the pot began with more than 12, the move that's named is certain only when it gave away a win or
 a tie with 12 or fewer left. Every other ending of such a game says that it's an estimate, since an
 earlier move may have given the game away unseen.
@@ -47,6 +53,7 @@ earlier move may have given the game away unseen.
     tmp/main --seed 3            # the pot above, where scooping h wins
     tmp/main --dumplings 26      # the largest pot
     tmp/main --computer-first
+    tmp/main --gentle            # a computer that a beginner can beat; not with --two-cooks
     tmp/main --two-cooks         # two people at one keyboard
 
 ## What's proved
@@ -69,13 +76,17 @@ The pot:
 
 The computer:
 
-- With 12 or fewer dumplings left, no move would do better than the computer's. With more, none
-  would do better over the next eight turns, if both cooks played for just those.
+- The computer plays gently just when `--gentle` is given, in the first game and each later one.
+- Without it, and with 12 or fewer dumplings left, no move would do better than the computer's. With
+  more, none would do better over the next eight turns, if both cooks played for just those.
+- With it, in a pot of any size, no move would score more right now than the computer's. So it never
+  loses points while there's water to pour.
 - For a deal of 12 or fewer, the forecast that's printed gives the margin of perfect play in the pot
   that you then play, and the cook whom it favors. What each cook is called is only tested.
 - The computer finishes at least as far ahead as the margin that it guarantees, whatever you do, and
   never lowers or withdraws that margin. Each new margin is printed before you're next asked to
-  move, and no other margin is announced. Going back leaves behind what it announced later.
+  move, and no other margin is announced. Going back leaves behind what it announced later. All of
+  that holds with `--gentle` too.
 
 The move that decided it, where a slip is a move that gave away a win or a tie:
 
@@ -95,7 +106,8 @@ The move that decided it, where a slip is a move that gave away a win or a tie:
 Hints and the list of turns. This covers the figures as they're worked out, and printing them is
 only tested:
 
-- A hint has each legal move once, best first, and starts with the move that the computer would play.
+- A hint has each legal move once, best first, and starts with the move that the computer would play
+  without `--gentle`.
 - A figure counts the scores so far. With 12 or fewer left it's that of perfect play. With more it's
   that of the next eight turns, and just those are marked as estimates.
 - With 12 or fewer left, if you keep playing the hint's first move, you finish at least as well as
@@ -105,26 +117,27 @@ only tested:
 
 Playing again:
 
-- Going back to a turn of the latest game keeps the deal, the players and just the earlier turns.
-  The computer is bound by the last margin that it announced in those, and by none that came later.
-  Which turn a line stands for is only tested.
-- Two games on one deal, in which people made the same moves, have the same pots, scores, computer's
-  moves and guarantee, whether or not either was played again. The ending is worked out from the
-  game alone.
+- Going back to a turn of the latest game keeps the deal, the players, the computer's strength and
+  just the earlier turns. The computer is bound by the last margin that it announced in those, and
+  by none that came later. Which turn a line stands for is only tested.
+- Two games on one deal and at one strength, in which people made the same moves, have the same
+  pots, scores, computer's moves and guarantee, whether or not either was played again. The ending
+  is worked out from the game alone.
 
 ## What's only tested
 
 Besides tests of each part, the built program plays whole games against a second copy of the rules
-in Python, as the computer's opponent and as two people. That copy checks the forecast, each
-picture, score and announcement, the account of each turn and the ending. It also asks for hints and
-lists, and plays games again. It doesn't look ahead, so it takes the computer's moves, the figures
-and the ending's numbers on trust while more than 12 are left.
+in Python, as the computer's opponent at both strengths and as two people. That copy checks the
+forecast, each picture, score and announcement, the account of each turn and the ending. It also
+asks for hints and lists, and plays games again. It doesn't look ahead, so while more than 12 are
+left it takes the figures, the ending's numbers and the full-strength computer's moves on trust.
 
 - Which moves are legal, the fillings' points and times, and the size of the bonus. The pot is
   compared with a timetable too.
 - That the picture shows the pot that it's given. Pots of up to 26 are read back from their
   pictures.
 - Which move is named by looking ahead, and the margins and counts that are shown with it.
+- That `--gentle` keeps the deal, and prints its line.
 - How the deal is chosen, and which of two equally good moves is played or shown.
 - That every legal move can be typed, and that any other line is refused.
 - Which turn is offered after the ending, and that a guarantee that stands is printed.
