@@ -58,6 +58,9 @@ earlier move may have given the game away unseen.
 
 ## What's proved
 
+The proofs cover the game as it's worked out. Unless a rule below speaks of printing, what's printed
+is only tested, such as the scores on the screen and who's said to have won.
+
 The pot:
 
 - Every dumpling is submerged, floating, served or burst, and the count never changes. One that's
@@ -71,58 +74,59 @@ The pot:
   if it ends the game. Only the cook who moved scores or pays, and no dumpling is counted twice.
 - Only legal moves are played, and there's one to play until the pot is empty. Your turn is only
   spent on a move that was read from a line. Which move a line stands for is only tested.
-- A game has at most one turn for each dumpling and each cup of water. The computer never thinks
-  forever, whether it's dealing, moving or looking back over the game.
+- A game has at most one turn for each dumpling and each cup of water.
+- The computer never thinks forever when it deals, moves or looks for the move that decided the
+  game. For `hint`, `turns` and `again`, that's only tested.
 
 The computer:
 
 - The computer plays gently just when `--gentle` is given, in the first game and each later one.
-- Without it, and with 12 or fewer dumplings left, no move would do better than the computer's. With
-  more, none would do better over the next eight turns, if both cooks played for just those.
-- With it, in a pot of any size, no move would score more right now than the computer's. So it never
-  loses points while there's water to pour.
-- For a deal of 12 or fewer, the forecast that's printed gives the margin of perfect play in the pot
-  that you then play, and the cook whom it favors. What each cook is called is only tested.
-- The computer finishes at least as far ahead as the margin that it guarantees, whatever you do, and
-  never lowers or withdraws that margin. Each new margin is printed before you're next asked to
-  move, and no other margin is announced. Going back leaves behind what it announced later. All of
-  that holds with `--gentle` too.
+- At full strength, with 12 or fewer dumplings left, no move would do better than the computer's.
+  With more, none would do better if the game stopped after eight more turns.
+- With `--gentle`, in a pot of any size, no move would score more right now than the computer's. So
+  it never loses points while there's water to pour.
+- For a deal of 12 or fewer, the printed forecast says who would win your pot with perfect play, and
+  by how much. Calling each cook by the right name is only tested.
+- At either strength, the computer finishes at least as far ahead as it guarantees, whatever you do.
+  It never lowers or withdraws a guarantee during a game.
+- Each new guarantee is printed before you're next asked to move, and the computer announces no
+  margin that it hasn't guaranteed.
 
-The move that decided it, where a slip is a move that gave away a win or a tie:
+The move that decided it. A slip is a move that gave away a win or a tie:
 
-- Unless the move that's named is an estimate, no other turn was the last slip. It's never an
-  estimate if the pot began with 12 or fewer. If the pot began with more, it's an estimate unless it
-  was a slip with 12 or fewer left.
-- If anyone slipped with 12 or fewer left, the last slip is the one named.
-- Otherwise, if anyone had a choice that mattered with 12 or fewer left, the move that's named is
-  the one where the smallest share of the moves would have done, and the last of those. Only a slip
-  that looking ahead found in a larger pot comes before it.
+- If anyone slipped with 12 or fewer left, the last slip is named, and that's certain.
+- Otherwise, the hardest choice made with 12 or fewer left is named, if there was one. That's the
+  turn with the smallest share of moves that would have kept the win or the tie, or the last of
+  several such turns. But if looking ahead finds a slip with more than 12 left, that's named
+  instead.
+- If the pot began with 12 or fewer, the answer is never an estimate. If it began with more, it's an
+  estimate unless someone slipped with 12 or fewer left.
 - The deal is only given the credit if it had 12 or fewer, and no choice mattered.
-- For a move made with 12 or fewer left, a slip's two margins are those of perfect play, and its
-  better move is the best there was. The counts for a move that kept the result are exact.
-- The ending gives that turn's number and draws that turn's pot. The rest of its words, with the
-  margins, the counts and any mention of an estimate, are only tested.
+- If the named move was made with 12 or fewer left, its figures are exact: a slip's two margins and
+  the best move there was, or else how many moves would have kept the result.
+- The ending prints that turn's number and draws that turn's pot. The rest of its words, with the
+  figures and any mention of an estimate, are only tested.
 
-Hints and the list of turns. This covers the figures as they're worked out, and printing them is
-only tested:
+Hints and the list of turns:
 
 - A hint has each legal move once, best first, and starts with the move that the computer would play
   without `--gentle`.
-- A figure counts the scores so far. With 12 or fewer left it's that of perfect play. With more it's
-  that of the next eight turns, and just those are marked as estimates.
+- A move's figure is the lead that it would give, counting the scores so far. With 12 or fewer left,
+  that's the final lead with perfect play. With more, it's what the lead would be if the game
+  stopped after eight more turns, and just those figures are marked as estimates.
 - With 12 or fewer left, if you keep playing the hint's first move, you finish at least as well as
   its figure said, whatever the other cook does.
-- The list has each turn's figure, in order. It adds the hint's first move just when that's better.
+- The list has each turn's figure, in order. It adds the best move just when that beats the one that
+  was played.
 - `hint` and `turns` can only read the game, so they can't change it.
 
 Playing again:
 
-- Going back to a turn of the latest game keeps the deal, the players, the computer's strength and
-  just the earlier turns. The computer is bound by the last margin that it announced in those, and
-  by none that came later. Which turn a line stands for is only tested.
-- Two games on one deal and at one strength, in which people made the same moves, have the same
-  pots, scores, computer's moves and guarantee, whether or not either was played again. The ending
-  is worked out from the game alone.
+- Going back to a turn keeps the deal, the players, the computer's strength and just the earlier
+  turns. The computer is bound by the last margin that it announced in those, and by none that came
+  later. Which turn a line stands for is only tested.
+- A game played again is the game that you'd get by typing all its moves from the start, with the
+  same deal, players and strength. It has the same pots, scores, computer's moves and guarantee.
 
 ## What's only tested
 
@@ -138,8 +142,10 @@ left it takes the figures, the ending's numbers and the full-strength computer's
   pictures.
 - Which move is named by looking ahead, and the margins and counts that are shown with it.
 - That `--gentle` keeps the deal, and prints its line.
-- How the deal is chosen, and which of two equally good moves is played or shown.
+- How the deal is chosen. It aims for a close game, but even a small pot may not be winnable.
+- Which of two equally good moves is played or shown.
 - That every legal move can be typed, and that any other line is refused.
+- That the ending, `turns` and `again` use the game that you just finished, and not an earlier one.
 - Which turn is offered after the ending, and that a guarantee that stands is printed.
 - That the ending is shown at all, and the rest of the wording.
 - That the program doesn't crash, and answers in good time. A deal can take a few seconds. Indexes,
