@@ -82,6 +82,13 @@ fn play_games(take first: Contest, names: Names) {
       }
   }
 
+  // The turn that's offered is the right one for that game, and for the move that its ending named.
+  claim before ask_for_turn(ended, offered, _) {
+    last show_ending(shown, _) returned decider
+      and shown == ended
+      and review.is_right_offer(offered, ended, decider, first.computer_cook)
+  }
+
   // It goes back into the game that just ended, to the turn that was asked for.
   claim before Contest.before_turn(finished, number) {
     last ask_for_turn(ended, _, _) returned asked and ended == finished.game and asked == number

@@ -1,6 +1,8 @@
+import ./contest { Contest, Strength }
 import ./lookahead
 import ./pot { Cups, Pot }
 import ./sketch { Layout, laid_out, padded, pick, scoop, sketch }
+import ./study
 
 fn played(pot: Pot, moves: [Move]) -> Game {
   var game = Game.new(pot)
@@ -199,4 +201,28 @@ test "the turn that's offered is the deciding one, or the one before the compute
   expect turn_to_offer(second, Cook.second) == 1
   expect turn_to_offer(deciding_move(played(pot, [scoop(0, 0)])), Cook.first) == 1
   expect turn_to_offer(none, none) == 1
+}
+
+test "after a loss, I go back to the start, or to where a hint gives me hope and no win is promised" (
+  layout: Layout,
+  cups: Cups,
+  computer_cook: Cook,
+  strength: Strength,
+  choices: [u8; 18],
+) {
+  var contest = Contest.new(padded(layout, each(8, 15), cups), computer_cook, strength)
+  for choice in choices {
+    if contest.game.is_over() { break }
+    if contest.is_computers_turn() {
+      _ = contest.play_computer()
+    } else {
+      contest.play_person(pick(contest.game.pot, choice))
+    }
+  }
+
+  offered = turn_to_offer(deciding_move(contest.game), computer_cook)
+  if contest.game.lead(computer_cook) <= 0 or offered == 1 { return }
+  again = contest.before_turn(offered)
+  expect not again.is_computers_turn() and again.guarantee is none
+  expect study.hint(again.game).any(figure => figure.lead >= 0)
 }

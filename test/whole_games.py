@@ -239,10 +239,22 @@ def check_ending(lines, turns):
         assert decider is None or lines[15].startswith("That led to"), lines
 
 
-def offered_turn(verdict, turns):
+def offered_turn(verdict, turns, is_lost, hints):
     named = re.match(r"The move that decided it: turn (\d+),", verdict)
     number = int(named[1]) if named else 1
-    return number - 1 if number > 1 and turns[number - 1].cook == "the computer" else number
+    start = number - 1 if number > 1 and turns[number - 1].cook == "the computer" else number
+    if not is_lost:
+        return start
+    return max((at for at, turn in enumerate(turns[:start], 1) if had_chance(turn, hints)), default=1)
+
+
+def had_chance(turn, hints):
+    """Says whether it was our turn, with a win or a tie in its hint. `hints` has the large pots'."""
+    if turn.cook != "you":
+        return False
+    if is_small(turn.pot):
+        return max(leads(turn).values()) >= 0
+    return any("you by" in line or "a tie" in line for line in hints[turn.pot, turn.lead])
 
 
 def figure(turn, move, cooks):
@@ -274,7 +286,7 @@ def check_list(lines, turns, cooks):
     assert re.fullmatch(pattern, "\n".join(lines)), (pattern, lines)
 
 
-def check_game(lines, turns, kept, announced, scores, is_gentle):
+def check_game(lines, turns, kept, announced, scores, hints, is_gentle):
     """Checks the lines of a game that began after `kept` turns, and returns the turn on offer."""
     assert announced == announcements(turns, is_gentle), announced
     told = list(enumerate(turns, 1))[kept:]
@@ -283,7 +295,8 @@ def check_game(lines, turns, kept, announced, scores, is_gentle):
     last_score = max(at for at, line in enumerate(lines) if line.startswith("Score:"))
     assert lines[last_score + 1] == outcome(scores), lines
     check_ending(lines[last_score + 1:-2], turns)
-    number = offered_turn(lines[last_score + 3], turns)
+    is_lost = outcome(scores).startswith("The computer won")
+    number = offered_turn(lines[last_score + 3], turns, is_lost, hints)
     prompt = f"Type again to play from turn {number}, again N for turn N, turns for a list, or quit."
     assert lines[-2:] == ["", prompt], lines
     return number
@@ -321,6 +334,7 @@ def play(size, seed, choose, *options, replays=0):
     command = [os.environ["PROGRAM"], "-n", str(size), "-s", str(seed), *options]
     cooks = COOKS[options]
     lines, pot, scores, turns, announced, kept = [], None, dict.fromkeys(cooks, 0), [], [], 0
+    hints = {}
     with subprocess.Popen(command, stdin=subprocess.PIPE, stdout=subprocess.PIPE, text=True) as game:
         for line in game.stdout:
             line = line.rstrip("\n")
@@ -334,9 +348,10 @@ def play(size, seed, choose, *options, replays=0):
                 assert line == "Score: " + ", ".join(f"{who} {scores[who]}" for who in cooks), command
             elif line.endswith("our move?"):
                 assert line == ("Your move?" if cook == "you" else f"{cook}, your move?"), command
-                if noise.random() < 0.3:
+                if noise.random() < 0.3 or not is_small(pot):
                     turn = Turn(cook, pot, scores[cook] - scores[other], None)
-                    check_hint(reply(game, "hint", line), turn, cooks)
+                    hints[pot, turn.lead] = reply(game, "hint", line)
+                    check_hint(hints[pot, turn.lead], turn, cooks)
                 typed = not_a_move(pot) if noise.random() < 0.3 else choose(pot)
                 print(typed, file=game.stdin, flush=True)
             elif told := re.match(r"Turn \d+\. .* (?:scooped (\S+)|poured)", line):
@@ -347,7 +362,7 @@ def play(size, seed, choose, *options, replays=0):
             elif "announces" in line:
                 announced.append((len(turns), line))
             elif line.startswith("Type again"):
-                offered = check_game(lines, turns, kept, announced, scores, "--gentle" in options)
+                offered = check_game(lines, turns, kept, announced, scores, hints, "--gentle" in options)
                 check_list(reply(game, "turns", line), turns, cooks)
                 too_late = reply(game, f"again {len(turns) + 1}", line)
                 assert too_late == [f"That game had turns 1 to {len(turns)}."], command
@@ -428,3 +443,17 @@ for size in [8, 12, 17, 26]:
         assert all(-lead >= margin for margin in margins), text
         announced += margins
     assert announced, size
+
+
+def greedy_then_perfect(pot):
+    return perfect_move(pot) if is_small(pot) else gentle_move(pot)
+
+
+# Someone who never slips in a small pot lost while it was large, so the offer has further to go.
+went_back = 0
+for size in [14, 17, 20]:
+    for options in [[], ["--computer-first"]]:
+        text, _ = play(size, size, greedy_then_perfect, *options)
+        named, offered = map(int, re.findall(r"(?:it:|from) turn (\d+),", text))
+        went_back += offered < named - 1
+assert went_back
