@@ -30,6 +30,10 @@
 12. `hint` and `turns` change nothing.
 13. `--gentle` doesn't change the deal, or how the forecast, hints, the list of turns and the ending
     measure moves.
+14. After I lose to the computer, the offered turn is turn 1, or a turn of mine whose hint shows a win
+    or a tie. An estimate counts.
+15. That offer goes back no further than rule 14 needs, from the deciding move's turn, or the one
+    before if that move was the computer's. After any other game, it doesn't go back from there.
 
 ## Other rules
 - Cold water delays everything that's still in the pot. Floaters get no nearer to bursting, and
@@ -62,8 +66,8 @@
   where each figure is marked as an estimate.
 - The list of turns gives a better move under any move that another beats, even by a margin that
   wouldn't have changed who won. In a large pot, that's judged by looking ahead.
-- The turn that's offered after the ending is the deciding move's, or the one before if that move was
-  the computer's. Where there's no such turn, or the deal decided it, it's turn 1.
+- Turn 1 is offered if the deal decided the game, or the computer's opening move did. A turn after
+  the deciding move is never offered, whatever its hint showed.
 - After the ending, capitals and extra spaces don't matter. `again` followed by anything but one of
   that game's turns, in digits, is told which turns it had. Any other line just gets the prompt
   again, even `help`, `hint` or `again3`. In mid-game, `turns` and `again` are refused.

@@ -27,8 +27,11 @@ The scoop that ends the game has the last good dumpling, and earns 2 more. The h
 then you're shown the move that decided it. After that, type one of these, or `quit`:
 
 - `again` plays the same deal again from the deciding move, or from your turn before it if that move
-  was the computer's. `again 3` plays from turn 3. The earlier turns are kept, and so is any margin
-  that the computer announced in them. You can go back as often as you like, into the latest game.
+  was the computer's. If you lost to the computer, and that turn's hint has no move that wins or
+  ties, it goes back to your last turn before it whose hint has one, or else to turn 1. In a large
+  pot that's still a guess, since the hint is an estimate. The prompt names the turn.
+- `again 3` plays from turn 3. Either way, the earlier turns are kept, and so is any margin that the
+  computer announced in them. You can go back as often as you like, into the latest game.
 - `turns` lists the game, with who would win after each turn. Under a move that another beats, it
   gives the best one.
 

@@ -108,7 +108,7 @@ fn play_games(take first: Contest, names: Names) {
     }
 
     decider = show_ending(contest.game, names)
-    offered = review.turn_to_offer(decider, contest.computer_cook)
+    offered = review.turn_to_offer(contest.game, decider, contest.computer_cook)
     number = ask_for_turn(contest.game, offered, names) else return
     contest = contest.before_turn(number)
     Console.print("\n{narration.playing_again(number, contest.guarantee)}")

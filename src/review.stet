@@ -246,7 +246,27 @@ pub spec fn is_right_offer(
 }
 
 // The turn that's offered for playing again, so that a person gets to choose differently.
-pub fn turn_to_offer(decider: Decider?, computer_cook: Cook?) -> Int {
+pub fn turn_to_offer(game: Game, decider: Decider?, computer_cook: Cook?) -> Int {
+  require if decider is some(named) { 1 <= named.number <= game.history.size }
+  claim is_right_offer(result, game, decider, computer_cook)
+
   found = decider else return 1
-  if found.turn.cook == computer_cook { max(found.number - 1, 1) } else { found.number }
+  start = if found.turn.cook == computer_cook { max(found.number - 1, 1) } else { found.number }
+  is_lost = computer_cook is some(cook) and game.lead(cook) > 0
+  if not is_lost { return start }
+
+  // Turn 1 isn't rated, since it's offered whatever its hint shows.
+  var solver = Solver.new()
+  for at in reverse 1..start {
+    invariant every passed in at..start { not had_chance(game.history[passed], computer_cook) }
+
+    turn = game.history[at]
+    if turn.cook == computer_cook { continue }
+
+    // allow(slow-guard): one look along the row is nothing beside the search.
+    best = computer.best_move(edit solver, turn.pot)
+    if turn.lead + best.margin >= 0 { return at + 1 }
+  }
+
+  1
 }

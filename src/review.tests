@@ -195,12 +195,15 @@ test "looking ahead names its last slip, or else its hardest move if no small po
 
 test "the turn that's offered is the deciding one, or the one before the computer's" {
   pot = sketch("5^2", cups: 2)
-  second = deciding_move(played(pot, [:water, :water, scoop(0, 0)]))
-  expect turn_to_offer(second, none) == 2
-  expect turn_to_offer(second, Cook.first) == 2
-  expect turn_to_offer(second, Cook.second) == 1
-  expect turn_to_offer(deciding_move(played(pot, [scoop(0, 0)])), Cook.first) == 1
-  expect turn_to_offer(none, none) == 1
+  long = played(pot, [:water, :water, scoop(0, 0)])
+  second = deciding_move(long)
+  expect turn_to_offer(long, second, none) == 2
+  expect turn_to_offer(long, second, Cook.first) == 2
+  expect turn_to_offer(long, second, Cook.second) == 1
+
+  short = played(pot, [scoop(0, 0)])
+  expect turn_to_offer(short, deciding_move(short), Cook.first) == 1
+  expect turn_to_offer(short, none, none) == 1
 }
 
 test "after a loss, I go back to the start, or to where a hint gives me hope and no win is promised" (
@@ -220,7 +223,7 @@ test "after a loss, I go back to the start, or to where a hint gives me hope and
     }
   }
 
-  offered = turn_to_offer(deciding_move(contest.game), computer_cook)
+  offered = turn_to_offer(contest.game, deciding_move(contest.game), computer_cook)
   if contest.game.lead(computer_cook) <= 0 or offered == 1 { return }
   again = contest.before_turn(offered)
   expect not again.is_computers_turn() and again.guarantee is none
