@@ -831,3 +831,35 @@ test "after a tie, the offer goes no further back, though its hint shows a loss"
     expect hinted(arguments, "{tied}again\n")[0] == "  j      the computer by 2"
   })
 }
+
+test "the ending doesn't deny an earlier move that the list of turns shows" with scenarios {
+  with_tool(() => {
+    arguments = "-n 16 -s 2279 --gentle --computer-first"
+    lost = "j\nd\nh\nl\na\n"
+    expect listed(arguments, lost)[3..5] == [
+      "Turn 3. The computer scooped i: a tie (estimate).",
+      "  Best was d-e: the computer by 2 (estimate).",
+    ]
+
+    expect ending(arguments, lost) == [
+      "The computer won, 16 to 9.",
+      "The move that decided it: turn 4, when you scooped d.",
+      "After this move the result was never in doubt. It was decided here or earlier.",
+      "That's an estimate from looking ahead, since the pot was too large to solve.",
+    ]
+  })
+}
+
+test "two people are told that it may have been decided earlier, and get that turn" with scenarios {
+  with_tool(() => {
+    arguments = "-n 14 -s 89 --two-cooks"
+    moves = "c\nd-e\nb\na\nj-l\nwater\ni\nh\n"
+    expect afterward(arguments, "{moves}again\n")[..2] == [offer(2), "Playing again from turn 2."]
+    expect ending(arguments, moves) == [
+      "Cook 1 won, 7 to 0.",
+      "The move that decided it: turn 2, when Cook 2 scooped d-e.",
+      "After this move the result was never in doubt. It was decided here or earlier.",
+      "That's an estimate from looking ahead, since the pot was too large to solve.",
+    ]
+  })
+}
