@@ -123,3 +123,38 @@ test "an ending names the last slip, if any, or else says once that it's an esti
     expect text.starts_with("The move that decided it: turn {number},")
   }
 }
+
+// Both cooks play perfectly once the pot is small, so that a move in the large pot is often named.
+test "the ending's reason says only what the list of turns bears out" (
+  layout: Layout,
+  cups: Cups,
+  choices: [u8; 7],
+) {
+  var game = Game.new(padded(layout, 16, cups)), solver = Solver.new()
+  for choice in choices {
+    if game.pot.left() > 12 { game.play(pick(game.pot, choice)) }
+  }
+
+  while not game.is_over() { game.play(solver.best_move(game.pot).move) }
+
+  decider = review.deciding_move(game) else panic("a large pot always has a deciding move")
+  reason = post_mortem(game, decider, Names { computer_cook: none }).lines()[13]
+  lessons = study.lessons(game)
+  named = lessons[decider.number - 1]
+  if reason.starts_with("That led to") {
+    better = named.better else panic("the list has no better move")
+    expect reason
+      == "That led to {ending(named.played.lead)}, "
+        + "while {alternative(better.move)} led to {ending(better.lead)}."
+  } else if reason.starts_with("Of ") {
+    expect named.played.lead >= 0
+    expect reason.ends_with(if named.played.lead > 0 { "kept the win." } else { "held the tie." })
+  } else {
+    // The list may show anything up to the named turn, so only the later ones can be vouched for.
+    expect reason
+      == "After this move the result was never in doubt. It was decided here or earlier."
+    for later in lessons[decider.number..] {
+      expect later.played.lead.sign() == game.lead(later.played.cook).sign()
+    }
+  }
+}

@@ -128,6 +128,14 @@ pub fn deciding_move(game: Game) -> Decider? {
   claim (result is some(named) and named.reason is :slip(_, _, _))
     or is_hardest_after(game, 0, result)
 
+  // If the result is said to be settled, no move that a cook had on a later turn would have changed
+  // it.
+  claim if result is some(named) and named.reason is :settled {
+    every at, turn in game.history {
+      if at >= named.number { good_moves_of(turn) == turn.pot.moves().size }
+    }
+  }
+
   // The deal is only given the credit if it was small, and nobody slipped.
   claim if result is none { is_small(game.deal) and has_no_slip_after(game, 0) }
 

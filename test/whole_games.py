@@ -22,6 +22,7 @@ COOKS = {
 SOLVED = "That's with perfect play by both cooks afterward."
 BEGAN_LARGE = "That this move decided it is an estimate: the pot began too large to solve."
 LOOKED_AHEAD = "That's an estimate from looking ahead, since the pot was too large to solve."
+SETTLED = "After this move the result was never in doubt. It was decided here or earlier."
 
 noise = random.Random(2)
 
@@ -237,6 +238,8 @@ def check_ending(lines, turns):
         # Only a slip that looking ahead found comes before a choice that was solved.
         assert not is_certain and lines[16:] == [LOOKED_AHEAD], lines
         assert decider is None or lines[15].startswith("That led to"), lines
+        if not lines[15].startswith(("That led to", "Of ")):
+            assert lines[15] == SETTLED and all(is_small(later.pot) for later in turns[number:]), lines
 
 
 def offered_turn(verdict, turns, is_lost, hints):
