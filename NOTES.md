@@ -53,7 +53,8 @@
   a hint or the list of turns may show it further ahead than it has announced.
 - The deciding move is the last one that gave away a win or a tie. If none did, it's the one that
   kept the result when the smallest share of the moves would have. If there's none of those either,
-  it's the last move in a large pot, or a small pot is said to have been decided by the deal.
+  it's the last move in a large pot, and the game is said to have been decided there or earlier. A
+  small pot is then said to have been decided by the deal.
 - Of moves that were equally hard to find, the last is named. One that kept the result with 12 or
   fewer left comes before any that kept it in a larger pot.
 - The better move that's shown with a slip is the best that the cook had. Of equally good ones it's

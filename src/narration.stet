@@ -165,7 +165,7 @@ pub fn post_mortem(game: Game, decider: Decider?, names: Names) -> Text {
       which = if good_moves == 1 { "the only one" } else { "one of just {good_moves}" }
       "Of {all_moves} possible moves, it was {which} that {kept}."
     }
-    :settled => "No earlier move stands out, and from here on the result was never in doubt."
+    :settled => "After this move the result was never in doubt. It was decided here or earlier."
   }
 
   """
