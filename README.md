@@ -23,6 +23,10 @@ Each dumpling shows its points. On your turn, type one of these:
   12 left, those figures come from looking ahead, and are marked as estimates. It costs no turn.
 - `help` prints the rules, and `quit` leaves.
 
+Mind what you type, because any letters that name a legal scoop are played. `hi` scoops h-i if both
+are floating. `h`, `q` and `w` are dumplings and never commands, so spell out `hint`, `help`, `quit`
+and `water`. A move can't be taken back until the game ends.
+
 The scoop that ends the game has the last good dumpling, and earns 2 more. The higher score wins, and
 then you're shown the move that decided it. After that, type one of these, or `quit`:
 
@@ -48,6 +52,9 @@ may show the computer's slips. It announces only a margin that it's sure of by p
 If the pot began with more than 12, the move that's named is certain only when it gave away a win or
 a tie with 12 or fewer left. Every other ending of such a game says that it's an estimate, since an
 earlier move may have given the game away unseen.
+
+An estimate can be wrong even about who wins. So with more than 12 left, a hint's first move may lose
+a game that you could have won, and an ending's better move may be worse than the one that it blames.
 
 ## Running it
 
