@@ -1,11 +1,7 @@
 # Notes
 
 ## Open questions
-- What should the gentle computer announce? The ticket's words don't say, but it announces a margin
-  in one of the ticket's cases. The margin of perfect play would break rule 5: in
-  `-n 12 -s 3 --gentle` it would promise 4 after `a`, and then lose by 2 to `h`, `e-f` and `i-j`. So
-  it announces only what its gentle moves are sure of, and does that much less often. It looks ahead
-  to find that margin, but never to choose a move.
+None.
 
 ## Rules that must always hold
 1. Every dumpling is submerged, floating, served or burst, and the count never changes. One that's
@@ -50,7 +46,8 @@
 - The computer announces only a win, and again only when the margin grows. It says nothing on the
   move that ends the game, or on one that it makes with more than 12 left.
 - The gentle computer's margin is the least that it can finish with by playing gently to the end. So
-  a hint or the list of turns may show it further ahead than it has announced.
+  a hint or the list of turns may show it further ahead than it has announced. It looks ahead to find
+  that margin, but never to choose a move.
 - The deciding move is the last one that gave away a win or a tie. If none did, it's the one that
   kept the result when the smallest share of the moves would have. If there's none of those either,
   it's the last move in a large pot, and the game is said to have been decided there or earlier. A

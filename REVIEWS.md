@@ -69,3 +69,8 @@ README.md or NOTES.md allows these too. All three are in pots of more than 12.
    `-n 16 -s 2279 --gentle --computer-first`, type `j`, `d`, `h`, `l`, `a` and `turns`. The ending
    names turn 4 with those words, but the list has the computer giving up a win by 2 for a tie on
    turn 3. Both are marked as estimates. I saw this once in 3,000 first games.
+
+## What the owner decided about those gaps
+
+Gaps 5 and 7 are fixed. Gaps 2, 4 and 6 stay, and README.md warns of them. The deals of gaps 1 and 3
+stay too, though some can't be won.
