@@ -86,7 +86,7 @@ The pot:
   spent on a move that was read from a line. Which move a line stands for is only tested.
 - A game has at most one turn for each dumpling and each cup of water.
 - The computer never thinks forever when it deals, moves or looks for the move that decided the
-  game. For `hint`, `turns` and `again`, that's only tested.
+  game. For `hint`, `turns`, `again` and finding the turn to offer, that's only tested.
 
 The computer:
 
@@ -112,6 +112,7 @@ The move that decided it. A slip is a move that gave away a win or a tie:
 - If the pot began with 12 or fewer, the answer is never an estimate. If it began with more, it's an
   estimate unless someone slipped with 12 or fewer left.
 - The deal is only given the credit if it had 12 or fewer, and no choice mattered.
+- If a move is named for leaving the result in no doubt, no later choice could have changed it.
 - If the named move was made with 12 or fewer left, its figures are exact: a slip's two margins and
   the best move there was, or else how many moves would have kept the result.
 - The ending prints that turn's number and draws that turn's pot. The rest of its words, with the
@@ -132,6 +133,11 @@ Hints and the list of turns:
 
 Playing again:
 
+- After you lose to the computer, the offered turn is turn 1, or a turn of yours whose hint has a
+  move that wins or ties. It's the last such turn, up to the deciding move's. That's only what the
+  hint shows, so with more than 12 left the turn may still be lost.
+- After any other game, it's the deciding move's turn, or the one before if that move was the
+  computer's, or turn 1 if there's no such turn.
 - Going back to a turn keeps the deal, the players, the computer's strength and just the earlier
   turns. The computer is bound by the last margin that it announced in those, and by none that came
   later. Which turn a line stands for is only tested.
@@ -143,8 +149,9 @@ Playing again:
 Besides tests of each part, the built program plays whole games against a second copy of the rules
 in Python, as the computer's opponent at both strengths and as two people. That copy checks the
 forecast, each picture, score and announcement, the account of each turn and the ending. It also
-asks for hints and lists, and plays games again. It doesn't look ahead, so while more than 12 are
-left it takes the figures, the ending's numbers and the full-strength computer's moves on trust.
+asks for hints and lists, checks the offered turn, and plays games again. It doesn't look ahead, so
+while more than 12 are left it takes the figures, the ending's numbers and the full-strength
+computer's moves on trust.
 
 - Which moves are legal, the fillings' points and times, and the size of the bonus. The pot is
   compared with a timetable too.
@@ -156,7 +163,9 @@ left it takes the figures, the ending's numbers and the full-strength computer's
 - Which of two equally good moves is played or shown.
 - That every legal move can be typed, and that any other line is refused.
 - That the ending, `turns` and `again` use the game that you just finished, and not an earlier one.
-- Which turn is offered after the ending, and that a guarantee that stands is printed.
+- That the prompt names the offered turn, that `again` alone goes to it, and that no guarantee stands
+  there after a loss.
+- That a guarantee that stands is printed.
 - That the ending is shown at all, and the rest of the wording.
 - That the program doesn't crash, and answers in good time. A deal can take a few seconds. Indexes,
   arithmetic and some preconditions are checked as it runs, and a failed check would stop it.
