@@ -1,21 +1,10 @@
 // These tests run the real main on a simulated machine.
 import server/scenarios { becomes_true, run_command, start_command }
+import ./scenes/transcript {
+  afterward, ending, goodbye, hinted, lines_starting, listed, offer_of, output, story,
+}
 
 fn with_tool(scene: fn()) { scenarios.run(main, autostart: false, scene) }
-
-fn output(arguments: Str, input: Str) -> Text {
-  run = run_command(arguments, input: input)
-  expect run.exit_code == 0 and run.stderr == ""
-  run.stdout
-}
-
-fn lines_starting(text: Str, starts: [Str]) -> List<Str> {
-  text.lines().filter(line => starts.any(start => line.starts_with(start)))
-}
-
-fn offer(turn: Int) -> Text {
-  "Type again to play from turn {turn}, again N for turn N, turns for a list, or quit."
-}
 
 test "a game against the computer" with scenarios {
   with_tool(() => {
@@ -97,7 +86,7 @@ test "a line that isn't a legal move costs nothing" with scenarios {
 test "quitting or ending the input leaves the game unfinished" with scenarios {
   input = each("a\nquit\nb\n", "a\n")
   with_tool(() => {
-    expect output("-n 5 -s 1", input).ends_with("Your move?\nThe pot is left to boil. Goodbye!\n")
+    expect output("-n 5 -s 1", input).ends_with("Your move?\n{goodbye}\n")
   })
 }
 
@@ -106,7 +95,7 @@ test "it asks before it waits for a line" with scenarios {
     process = start_command("-n 1")
     expect becomes_true(1s, () => process.stdout().ends_with("Your move?\n"))
     process.type_text("a\n")
-    expect becomes_true(1s, () => process.stdout().ends_with("\n\n{offer(1)}\n"))
+    expect becomes_true(1s, () => process.stdout().ends_with("\n\n{offer_of(1)}\n"))
     process.type_text("quit\n")
     expect process.wait_for_exit(1s) == 0
     expect process.stdout().contains("You won, 3 to 0.")
@@ -119,13 +108,6 @@ test "wrong options are refused" with scenarios {
     run = run_command(arguments)
     expect run.exit_code == 2 and run.stdout == "" and run.stderr.starts_with("dumpling: ")
   })
-}
-
-// The lines that close a game, without the picture and the prompt that follows them.
-fn ending(arguments: Str, input: Str) -> List<Text> {
-  lines = output(arguments, input).lines().map(line => Text(line))
-  at = lines.find_where(line => line.starts_with("The move that")) else panic("no move is named")
-  [lines[at - 2], lines[at]] + lines[at + 13..lines.size - 2]
 }
 
 // Turn 1 gave the win away, which looking ahead doesn't see.
@@ -287,18 +269,10 @@ test "of two people, a hint is for the one who's to move" with scenarios {
   })
 }
 
-// The lines that tell how the games went, from the first ending's prompt on.
-fn afterward(arguments: Str, input: Str) -> List<Text> {
-  text = output(arguments, input)
-  at = text.find_bytes("\nType again") else panic("no game ended")
-  starts = ["Type", "That game", "Playing", "Turn ", "The ", "It's", "You won", "Cook 1 won"]
-  lines_starting(text[at..], starts).map(line => Text(line))
-}
-
 test "again goes back to the deciding move, each time in the latest game" with scenarios {
   with_tool(() => {
     expect afterward("-n 12 -s 3", "h\nc-d\ng\nk\nagain\nl\nk\nf\nagain\nc\ng\nj\nquit\n") == [
-      offer(5),
+      offer_of(5),
       "Playing again from turn 5.",
       "Turn 5. You scooped l for 2 points.",
       "Turn 6. The computer scooped e for 2 points.",
@@ -307,7 +281,9 @@ test "again goes back to the deciding move, each time in the latest game" with s
       "Turn 9. You scooped f for 1 point.",
       "It's a tie, at 12 each.",
       "The move that decided it: turn 3, when you scooped c-d.",
-      offer(3),
+      "That led to a tie, while scooping c led to a win by 2.",
+      "That's with perfect play by both cooks afterward.",
+      offer_of(3),
       "Playing again from turn 3.",
       "Turn 3. You scooped c for 1 point.",
       "Turn 4. The computer scooped a-b for 6 points.",
@@ -317,7 +293,9 @@ test "again goes back to the deciding move, each time in the latest game" with s
       "Turn 8. The computer scooped e-f for 3 points.",
       "You won, 8 to 6.",
       "The move that decided it: turn 1, when you scooped h.",
-      offer(1),
+      "Of 4 possible moves, it was the only one that kept the win.",
+      "That's with perfect play by both cooks afterward.",
+      offer_of(1),
     ]
   })
 }
@@ -326,7 +304,7 @@ test "a guarantee from the kept turns stands, and only a larger one is announced
   with_tool(() => {
     input = "e\nf\nc\nh\nAgain  4\nc\nh\nagain 3\nf\nc-d\nk\nm\n"
     expect afterward("-n 13 -s 111", input) == [
-      offer(1),
+      offer_of(1),
       "Playing again from turn 4.",
       "The computer's guarantee stands: it will finish at least 1 point ahead.",
       "Turn 4. The computer scooped g for 5 points.",
@@ -337,7 +315,9 @@ test "a guarantee from the kept turns stands, and only a larger one is announced
       "Turn 8. The computer scooped l-m for 3 points.",
       "The computer won, 13 to 8.",
       "The move that decided it: turn 1, when you scooped e.",
-      offer(1),
+      "That led to a loss by 3, while scooping b led to a win by 1.",
+      "That's an estimate from looking ahead, since the pot was too large to solve.",
+      offer_of(1),
       "Playing again from turn 3.",
       "The computer's guarantee stands: it will finish at least 1 point ahead.",
       "Turn 3. You scooped f for 3 points.",
@@ -349,7 +329,9 @@ test "a guarantee from the kept turns stands, and only a larger one is announced
       "Turn 9. You scooped m for 1 point.",
       "The computer won, 10 to 9.",
       "The move that decided it: turn 1, when you scooped e.",
-      offer(1),
+      "That led to a loss by 3, while scooping b led to a win by 1.",
+      "That's an estimate from looking ahead, since the pot was too large to solve.",
+      offer_of(1),
     ]
   })
 }
@@ -357,7 +339,7 @@ test "a guarantee from the kept turns stands, and only a larger one is announced
 test "a margin is announced afresh if its turn wasn't kept" with scenarios {
   with_tool(() => {
     expect afterward("-n 8 -s 6", "b\na\nagain 3\nwater\nc-d\nagain 2\nquit\n") == [
-      offer(1),
+      offer_of(1),
       "Playing again from turn 3.",
       "The computer's guarantee stands: it will finish at least 3 points ahead.",
       "Turn 3. You poured cold water. The pot settles, and the submerged sink.",
@@ -366,11 +348,13 @@ test "a margin is announced afresh if its turn wasn't kept" with scenarios {
       "Turn 6. The computer scooped e for 1 point.",
       "The computer won, 9 to 6.",
       "The move that decided it: turn 1, when you scooped b.",
-      offer(1),
+      "That led to a loss by 3, while scooping f led to a win by 1.",
+      "That's with perfect play by both cooks afterward.",
+      offer_of(1),
       "Playing again from turn 2.",
       "Turn 2. The computer scooped g-h for 3 points.",
       "The computer announces: \"I will finish at least 3 points ahead.\"",
-      "The pot is left to boil. Goodbye!",
+      goodbye,
     ]
   })
 }
@@ -379,7 +363,7 @@ test "two people can play again too" with scenarios {
   with_tool(() => {
     input = "b-c\nd-f\na\ng\nagain 2\nd-f\nwater\na\ng\nQUIT\n"
     expect afterward("-n 7 -s 2 --two-cooks", input) == [
-      offer(3),
+      offer_of(3),
       "Playing again from turn 2.",
       "Turn 2. Cook 2 scooped d-f for 7 points.",
       "Turn 3. Cook 1 poured cold water. The pot settles, and the submerged sink.",
@@ -387,25 +371,29 @@ test "two people can play again too" with scenarios {
       "Turn 5. Cook 1 scooped g for 1 point.",
       "Cook 1 won, 9 to 8.",
       "The move that decided it: turn 3, when Cook 1 poured cold water.",
-      offer(3),
+      "Of 3 possible moves, it was the only one that kept the win.",
+      "That's with perfect play by both cooks afterward.",
+      offer_of(3),
     ]
   })
 }
 
 test "the computer's deciding move offers the turn before it, if there is one" with scenarios {
   with_tool(() => {
-    expect afterward("-n 13 -s 569", "f-g\nh\nc-d\nl\n") == [offer(1)]
-    expect afterward("-n 15 -s 424", "l\nm\nn\nc\nd\n") == [offer(3)]
+    expect afterward("-n 13 -s 569", "f-g\nh\nc-d\nl\n") == [offer_of(1)]
+    expect afterward("-n 15 -s 424", "l\nm\nn\nc\nd\n") == [offer_of(3)]
     expect afterward("-n 1 -s 1 --computer-first", "again 2\nagain\nhelp\n") == [
-      offer(1),
+      offer_of(1),
       "That game had turns 1 to 1.",
-      offer(1),
+      offer_of(1),
       "Playing again from turn 1.",
       "Turn 1. The computer scooped a for 1 point.",
       "The computer won, 3 to 0.",
       "The move that decided it: turn 1, when the computer scooped a.",
-      offer(1),
-      offer(1),
+      "Of 2 possible moves, it was the only one that kept the win.",
+      "That's with perfect play by both cooks afterward.",
+      offer_of(1),
+      offer_of(1),
     ]
   })
 }
@@ -414,9 +402,11 @@ test "after the ending, other lines get the prompt again, and quitting is silent
   last = each("", "quit\nagain\n")
   with_tool(() => {
     ended = output("-n 13 -s 111", "e\nf\nc\nh\n")
-    expect ended.ends_with("too large to solve.\n\n{offer(1)}\n")
+    expect ended.ends_with("too large to solve.\n\n{offer_of(1)}\n")
     expect output("-n 13 -s 111", "e\nf\nc\nh\nagain 9\nagain 0\nagain x\nhint\n\n{last}")
-      == ended + "That game had turns 1 to 8.\n{offer(1)}\n".repeat(3) + "{offer(1)}\n".repeat(2)
+      == ended
+        + "That game had turns 1 to 8.\n{offer_of(1)}\n".repeat(3)
+        + "{offer_of(1)}\n".repeat(2)
   })
 }
 
@@ -425,23 +415,13 @@ test "a game played again prints just what typing all its moves would" with scen
     typed = output("-n 8 -s 6", "b\nwater\nc-d\n")
     (_, some(rest)) = typed.cut_text("3 points ahead.\"\n") else panic("nothing was announced")
     expect output("-n 8 -s 6", "b\na\nagain 3\nwater\nc-d\n").ends_with("""
-      {offer(1)}
+      {offer_of(1)}
 
       Playing again from turn 3.
       The computer's guarantee stands: it will finish at least 3 points ahead.
       {rest}
       """)
   })
-}
-
-// The rows that `turns` prints after this input. It has to print nothing else but the prompt.
-fn listed(arguments: Str, input: Str) -> List<Text> {
-  ended = output(arguments, input)
-  text = output(arguments, "{input}turns\n")
-  added = (text.strip_prefix(ended) else panic("the game changed")).lines()
-  expect added.first() == "Who would win after each turn, with perfect play:"
-  expect added.last() == ended.lines().last()
-  added[1..added.size - 1].map(line => Text(line))
 }
 
 test "turns lists the game, with the best move under each that it beats" with scenarios {
@@ -515,13 +495,6 @@ test "the list is of the latest game, with its kept turns" with scenarios {
   })
 }
 
-// The rows of the hint that's asked for after this input.
-fn hinted(arguments: Str, input: Str) -> List<Text> {
-  lines = output(arguments, "{input}hint\n").lines()
-  at = lines.find_where(line => line.starts_with("Who would win")) else panic("there's no hint")
-  lines[at + 1..lines.size - 2].map(line => Text(line))
-}
-
 test "a hint in a game that's played again counts the kept turns' scores" with scenarios {
   with_tool(() => {
     expect hinted("-n 12 -s 3", "h\nc-d\ng\nk\nagain\n") == [
@@ -560,13 +533,6 @@ test "a hint in a game that's played again counts the kept turns' scores" with s
   })
 }
 
-// The lines that tell how the games went, from the forecast on.
-fn story(arguments: Str, input: Str) -> List<Text> {
-  playing = ["This pot", "Playing", "Turn ", "The computer"]
-  closing = ["You won", "It's", "The move", "That", "Of ", "Type again"]
-  lines_starting(output(arguments, input), playing[..] + closing).map(line => Text(line))
-}
-
 test "the ending names the gentle computer's slip, and it stays gentle afterward" with scenarios {
   with_tool(() => {
     expect story("-n 12 -s 6 --gentle", "e-f\nj-k\nl\nagain 4\nl\nquit\n") == [
@@ -582,7 +548,7 @@ test "the ending names the gentle computer's slip, and it stays gentle afterward
       "The move that decided it: turn 2, when the computer scooped g.",
       "That led to a loss by 2, while scooping d led to a tie.",
       "That's with perfect play by both cooks afterward.",
-      offer(1),
+      offer_of(1),
       "Playing again from turn 4.",
       "Turn 4. The computer scooped c-d for 3 points.",
       "Turn 5. You scooped l for 5 points.",
@@ -591,7 +557,7 @@ test "the ending names the gentle computer's slip, and it stays gentle afterward
       "The move that decided it: turn 2, when the computer scooped g.",
       "That led to a loss by 2, while scooping d led to a tie.",
       "That's with perfect play by both cooks afterward.",
-      offer(1),
+      offer_of(1),
     ]
   })
 }
@@ -640,7 +606,7 @@ test "the gentle computer pours water rather than lose points" with scenarios {
       "The move that decided it: turn 1, when you scooped b.",
       "That led to a tie, while scooping j led to a win by 2.",
       "That's with perfect play by both cooks afterward.",
-      offer(1),
+      offer_of(1),
     ]
   })
 }
@@ -660,7 +626,7 @@ test "the gentle computer weighs a scoop against what would burst" with scenario
       "The move that decided it: turn 3, when you scooped j.",
       "Of 8 possible moves, it was the only one that kept the win.",
       "That's with perfect play by both cooks afterward.",
-      offer(3),
+      offer_of(3),
     ]
   })
 }
@@ -680,7 +646,7 @@ test "the gentle computer can start, and its guarantee stands in the next game" 
       "The move that decided it: turn 2, when you scooped f.",
       "That led to a loss by 3, while scooping a-b led to a win by 3.",
       "That's with perfect play by both cooks afterward.",
-      offer(2),
+      offer_of(2),
       "Playing again from turn 4.",
       "The computer's guarantee stands: it will finish at least 3 points ahead.",
       "Turn 4. You scooped g-h for 2 points.",
@@ -689,7 +655,7 @@ test "the gentle computer can start, and its guarantee stands in the next game" 
       "The move that decided it: turn 2, when you scooped f.",
       "That led to a loss by 3, while scooping a-b led to a win by 3.",
       "That's with perfect play by both cooks afterward.",
-      offer(2),
+      offer_of(2),
     ]
   })
 }
@@ -717,7 +683,7 @@ test "the computer is gentle in a large pot too" with scenarios {
       "The move that decided it: turn 10, when the computer scooped q.",
       "That led to a loss by 2, while scooping m led to a tie.",
       "That's with perfect play by both cooks afterward.",
-      offer(9),
+      offer_of(9),
     ]
   })
 }
@@ -758,8 +724,9 @@ test "after a loss, again goes back to a turn whose hint shows a win" with scena
     ]
 
     expect afterward("-n 16 -s 2839", "{lost}again\nhint\nwater\ne\nf\nb\np\nquit\n") == [
-      offer(5),
+      offer_of(5),
       "Playing again from turn 5.",
+      "Who would win after each move, with perfect play:",
       "Turn 5. You poured cold water. The pot settles, and the submerged sink.",
       "Turn 6. The computer poured cold water. The pot settles, and the submerged sink.",
       "Turn 7. You scooped e for 2 points.",
@@ -772,7 +739,9 @@ test "after a loss, again goes back to a turn whose hint shows a win" with scena
       "Turn 14. The computer scooped o for 1 point.",
       "You won, 11 to 10.",
       "The move that decided it: turn 1, when you scooped h.",
-      offer(1),
+      "Of 4 possible moves, it was the only one that kept the win.",
+      "That's an estimate from looking ahead, since the pot was too large to solve.",
+      offer_of(1),
     ]
 
     expect hinted("-n 16 -s 2839", "{lost}again\n")[0] == "  water  you by 2 (estimate)"
@@ -783,7 +752,7 @@ test "after a loss, a hint that shows a tie is enough" with scenarios {
   with_tool(() => {
     arguments = "-n 19 -s 164 --computer-first"
     lost = "e\nf-g\ni-j\nl\n"
-    expect afterward(arguments, lost) == [offer(2)]
+    expect afterward(arguments, lost) == [offer_of(2)]
     expect hinted(arguments, "{lost}again\n")[0] == "  e      a tie (estimate)"
     expect hinted(arguments, "{lost}again 4\n")[0] == "  f-g    the computer by 1 (estimate)"
   })
@@ -795,11 +764,11 @@ test "a loss to the gentle computer goes back too, even into the kept turns" wit
     expect lines_starting(text, ["The computer won", "The move", "Type again", "Playing"]) == [
       "The computer won, 12 to 11.",
       "The move that decided it: turn 8, when the computer scooped a.",
-      offer(3),
+      offer_of(3),
       "Playing again from turn 7.",
       "The computer won, 12 to 11.",
       "The move that decided it: turn 8, when the computer scooped a.",
-      offer(3),
+      offer_of(3),
       "Playing again from turn 3.",
     ]
   })
@@ -812,14 +781,14 @@ test "after a loss, turn 1 is offered if no hint showed a win or a tie" with sce
   )
 
   with_tool(() => {
-    expect afterward(arguments, "{lost}again\n")[..2] == [offer(1), "Playing again from turn 1."]
+    expect afterward(arguments, "{lost}again\n")[..2] == [offer_of(1), "Playing again from turn 1."]
   })
 }
 
 test "a turn after the deciding move isn't offered, whatever its hint showed" with scenarios {
   with_tool(() => {
     expect hinted("-n 17 -s 4", "i\n")[0] == "  j-k    a tie (estimate)"
-    expect afterward("-n 17 -s 4", "i\nj-k\nd\nwater\nb\n") == [offer(1)]
+    expect afterward("-n 17 -s 4", "i\nj-k\nd\nwater\nb\n") == [offer_of(1)]
   })
 }
 
@@ -827,7 +796,7 @@ test "after a tie, the offer goes no further back, though its hint shows a loss"
   with_tool(() => {
     arguments = "-n 15 -s 27 --gentle --computer-first"
     tied = "b-c\nd-e\nj\nl\n"
-    expect afterward(arguments, tied) == [offer(6)]
+    expect afterward(arguments, tied) == [offer_of(6)]
     expect hinted(arguments, "{tied}again\n")[0] == "  j      the computer by 2"
   })
 }
@@ -854,7 +823,8 @@ test "two people are told that it may have been decided earlier, and get that tu
   with_tool(() => {
     arguments = "-n 14 -s 89 --two-cooks"
     moves = "c\nd-e\nb\na\nj-l\nwater\ni\nh\n"
-    expect afterward(arguments, "{moves}again\n")[..2] == [offer(2), "Playing again from turn 2."]
+    expect afterward(arguments, "{moves}again\n")[..2]
+      == [offer_of(2), "Playing again from turn 2."]
     expect ending(arguments, moves) == [
       "Cook 1 won, 7 to 0.",
       "The move that decided it: turn 2, when Cook 2 scooped d-e.",

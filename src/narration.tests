@@ -1,6 +1,7 @@
 import ./pot { Cups }
 import ./sketch { Layout, laid_out, padded, pick, scoop, sketch }
 import ./solver { Solver }
+import ./verdict_parts { VerdictParts, parts_of }
 
 test "a scoop's account has what it served, stirred up and burst" {
   turn = Turn { cook: :second, pot: sketch("5_4 1^2 2^2 1. 3^1 1_1"), lead: 0, move: scoop(1, 2) }
@@ -31,19 +32,18 @@ test outcome_of_first_scoop {
 
 expect rules().lines().all(line => line.size <= 80)
 
-fn post_mortem_lines(words: Str, moves: [Move]) -> List<Text> {
+fn verdict_after(words: Str, moves: [Move]) -> VerdictParts {
   var game = Game.new(sketch(words, cups: 1))
   for move in moves { game.play(move) }
   while not game.is_over() { game.play(game.pot.moves()[0]) }
-  text = post_mortem(game, review.deciding_move(game), Names { computer_cook: none })
-  text.lines().map(line => Text(line))
+  parts_of(post_mortem(game, review.deciding_move(game), Names { computer_cook: none }))
 }
 
 test "a slip is shown beside the better move, with the pot as it was" {
-  lines = post_mortem_lines("5^2", [:water])
-  expect lines[0] == "The move that decided it: turn 1, when Cook 1 poured cold water."
-  expect lines[2..12].join("\n") == picture.draw(sketch("5^2", cups: 1))
-  expect lines[13..] == [
+  parts = verdict_after("5^2", [:water])
+  expect parts.heading == "The move that decided it: turn 1, when Cook 1 poured cold water."
+  expect parts.picture == picture.draw(sketch("5^2", cups: 1))
+  expect parts.explanation == [
     "That led to a loss by 7, while scooping a led to a win by 7.",
     "That's with perfect play by both cooks afterward.",
   ]
@@ -62,19 +62,19 @@ test "the ending draws the pot as it stood on the deciding turn" (
   }
 
   decider = review.deciding_move(game) else return
-  lines = post_mortem(game, decider, Names { computer_cook: none }).lines()
-  expect lines[0].starts_with("The move that decided it: turn {decider.number},")
-  expect lines[2..12].join("\n") == pictures[decider.number - 1]
+  parts = parts_of(post_mortem(game, decider, Names { computer_cook: none }))
+  expect parts.heading.starts_with("The move that decided it: turn {decider.number},")
+  expect parts.picture == pictures[decider.number - 1]
 }
 
 test "a clean win names the move that kept it" {
-  expect post_mortem_lines("5^2", [])
+  expect verdict_after("5^2", []).explanation
     .has("Of 2 possible moves, it was the only one that kept the win.")
 }
 
 test "an estimate is called one" {
-  lines = post_mortem_lines("5^2 5^2 5^2 " + "1. 1_9 ".repeat(10), [:water, scoop(0, 2)])
-  expect lines.last()
+  parts = verdict_after("5^2 5^2 5^2 " + "1. 1_9 ".repeat(10), [:water, scoop(0, 2)])
+  expect parts.explanation.last()
     == "That's an estimate from looking ahead, since the pot was too large to solve."
 }
 
@@ -138,7 +138,7 @@ test "the ending's reason says only what the list of turns bears out" (
   while not game.is_over() { game.play(solver.best_move(game.pot).move) }
 
   decider = review.deciding_move(game) else panic("a large pot always has a deciding move")
-  reason = post_mortem(game, decider, Names { computer_cook: none }).lines()[13]
+  reason = parts_of(post_mortem(game, decider, Names { computer_cook: none })).explanation[0]
   lessons = study.lessons(game)
   named = lessons[decider.number - 1]
   if reason.starts_with("That led to") {
