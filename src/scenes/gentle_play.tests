@@ -149,6 +149,6 @@ test "the gentle computer can start, and its guarantee stands in the next game" 
 test "the gentle computer promises no win that it goes on to lose" {
   with_tool(() => {
     text = output("-n 12 -s 3 --gentle", "a\nh\ne-f\ni-j\n")
-    expect text.contains("\nYou won, ") and not text.contains("announces")
+    expect text.contains("\nYou won, 14 to 12.\n") and not text.contains("announces")
   })
 }

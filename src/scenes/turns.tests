@@ -88,5 +88,18 @@ test "the list holds the gentle computer to perfect play" {
       "Turn 5. You scooped l: you by 2.",
       "Turn 6. The computer scooped a-b: you by 2.",
     ]
+
+    expect listed("-n 12 -s 3 --gentle", "a\nh\ne-f\ni-j\n") == [
+      "Turn 1. You scooped a: the computer by 4.",
+      "  Best was h: you by 2.",
+      "Turn 2. The computer scooped b-d: the computer by 4.",
+      "Turn 3. You scooped h: the computer by 4.",
+      "Turn 4. The computer scooped l: a tie.",
+      "  Best was g: the computer by 4.",
+      "Turn 5. You scooped e-f: a tie.",
+      "Turn 6. The computer scooped k: you by 2.",
+      "  Best was water: a tie.",
+      "Turn 7. You scooped i-j: you by 2.",
+    ]
   })
 }
