@@ -1,3 +1,4 @@
+import ./perfect_play { solvers_favorite }
 import ./pot { Cups }
 import ./sketch { Layout, laid_out, padded, pick, scoop, sketch }
 import ./solver { Solver }
@@ -95,12 +96,6 @@ test "a move that was solved is still an estimate if it only kept the result of 
   ]
 }
 
-// Who wins from here with perfect play: 1 for the first cook, -1 for the second, or 0.
-fn favorite(edit solver: Solver, game: Game) -> Int {
-  to_come = solver.margin(game.pot)
-  (game.lead(:first) + if game.to_move is :first { to_come } else { -to_come }).sign()
-}
-
 test "an ending names the last slip, if any, or else says once that it's an estimate" (
   layout: Layout,
   cups: Cups,
@@ -110,9 +105,9 @@ test "an ending names the last slip, if any, or else says once that it's an esti
   var game = Game.new(padded(layout, size, cups)), solver = Solver.new(), last_slip: Int? = none
   for choice in choices {
     if game.is_over() { break }
-    was = favorite(edit solver, game)
+    was = solvers_favorite(edit solver, game)
     game.play(pick(game.pot, choice))
-    if favorite(edit solver, game) != was { last_slip = game.history.size }
+    if solvers_favorite(edit solver, game) != was { last_slip = game.history.size }
   }
 
   text = post_mortem(game, review.deciding_move(game), Names { computer_cook: none })

@@ -1,5 +1,6 @@
 import ./contest { Contest, Strength }
 import ./lookahead
+import ./perfect_play { ShortLayout, slow_favorite, slow_margin }
 import ./pot { Cups, Pot }
 import ./sketch { Layout, laid_out, padded, pick, scoop, sketch }
 import ./study
@@ -48,18 +49,6 @@ test "if no move stands out in a large pot, it's the one that left the pot small
   expect (decider.number, decider.reason) == (1, Reason.settled) and decider.is_estimate(game)
 }
 
-fn slow_margin(pot: Pot) -> Int {
-  pot.moves().map(move => pot.gain(move) - slow_margin(pot.after(move))).max() else 0
-}
-
-// Who wins from here with perfect play: 1 for the first cook, -1 for the second, or 0.
-fn favorite(game: Game) -> Int {
-  to_come = slow_margin(game.pot)
-  (game.lead(:first) + if game.to_move is :first { to_come } else { -to_come }).sign()
-}
-
-type ShortLayout = Layout where it.size <= 5
-
 test "the slip that's named is the last move that changed the favorite" (
   layout: ShortLayout,
   cups: Cups,
@@ -68,9 +57,9 @@ test "the slip that's named is the last move that changed the favorite" (
   var game = Game.new(laid_out(layout, cups)), last_change: Int? = none
   for choice in choices {
     if game.is_over() { break }
-    was = favorite(game)
+    was = slow_favorite(game)
     game.play(pick(game.pot, choice))
-    if favorite(game) != was { last_change = game.history.size }
+    if slow_favorite(game) != was { last_change = game.history.size }
   }
 
   decider = deciding_move(game)
@@ -120,7 +109,7 @@ test "if nobody slipped, it's the last of the moves with the smallest share of g
     safe = game.pot.moves().filter(move => {
       var next = copy game
       next.play(move)
-      favorite(next) == favorite(game)
+      slow_favorite(next) == slow_favorite(game)
     })
 
     share = F64(safe.size) / F64(game.pot.moves().size)

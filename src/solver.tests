@@ -1,5 +1,6 @@
+import ./perfect_play { ShortLayout, slow_margin }
 import ./pot { Cups }
-import ./sketch { Layout, laid_out, scoop, sketch }
+import ./sketch { laid_out, scoop, sketch }
 
 test "it leaves a floater alone rather than stir up a prize for the other cook" {
   var solver = Solver.new()
@@ -13,13 +14,6 @@ test "it pours water to hand over a burst, unless that can be handed back" {
   expect solver.best_move(sketch("3^1 1. 3^1 1. 5^1 1. 5^1", cups: 2))
     == Choice { move: scoop(4, 4), margin: -4 }
 }
-
-// Plays out every game, and remembers nothing.
-fn slow_margin(pot: Pot) -> Int {
-  pot.moves().map(move => pot.gain(move) - slow_margin(pot.after(move))).max() else 0
-}
-
-type ShortLayout = Layout where it.size <= 5
 
 test "one solver agrees with playing out every game" (a: ShortLayout, b: ShortLayout, cups: Cups) {
   var solver = Solver.new()
