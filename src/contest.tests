@@ -1,5 +1,6 @@
+import ./games { play_out }
 import ./pot { Cups }
-import ./sketch { Layout, laid_out, padded, pick, scoop, sketch }
+import ./sketch { Layout, laid_out, padded, scoop, sketch }
 
 test "the computer announces a win once, and again when it can win by more" {
   var start = Contest.new(sketch("5^1 1. 3^3 1. 1^9 1. 1^9 1. 1^9"), Cook.first)
@@ -86,23 +87,6 @@ test "going back keeps the margin that was announced by then, and drops a later 
   expect again.guarantee == 5
   again.play_person(scoop(2, 2))
   expect again.play_computer() is none
-}
-
-// Plays to the end, and returns the contest as each of those turns found it.
-fn play_out(edit contest: Contest, choices: [u8]) -> List<Contest> {
-  var earlier = List<Contest>()
-  for choice in choices {
-    if contest.game.is_over() { break }
-    earlier.push(contest)
-    if contest.is_computers_turn() {
-      _ = contest.play_computer()
-    } else {
-      contest.play_person(pick(contest.game.pot, choice))
-    }
-  }
-
-  expect contest.game.is_over()
-  earlier
 }
 
 test "going back, as often as you like, finds the contest as it stood" (

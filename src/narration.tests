@@ -1,8 +1,17 @@
-import ./perfect_play { solvers_favorite }
+import ./games { Playthrough, careless_then_perfect, finished_game, play_through }
+import ./perfect_play { last_change, solvers_favorite }
 import ./pot { Cups }
-import ./sketch { Layout, laid_out, padded, pick, scoop, sketch }
+import ./sketch { Layout, laid_out, padded, scoop, sketch }
 import ./solver { Solver }
 import ./verdict_parts { VerdictParts, parts_of }
+
+fn verdict_on(game: Game) -> Text {
+  post_mortem(game, review.deciding_move(game), Names { computer_cook: none })
+}
+
+fn verdict_after(words: Str, opening: [Move]) -> VerdictParts {
+  parts_of(verdict_on(finished_game(sketch(words, cups: 1), opening)))
+}
 
 test "a scoop's account has what it served, stirred up and burst" {
   turn = Turn { cook: :second, pot: sketch("5_4 1^2 2^2 1. 3^1 1_1"), lead: 0, move: scoop(1, 2) }
@@ -33,13 +42,6 @@ test outcome_of_first_scoop {
 
 expect rules().lines().all(line => line.size <= 80)
 
-fn verdict_after(words: Str, moves: [Move]) -> VerdictParts {
-  var game = Game.new(sketch(words, cups: 1))
-  for move in moves { game.play(move) }
-  while not game.is_over() { game.play(game.pot.moves()[0]) }
-  parts_of(post_mortem(game, review.deciding_move(game), Names { computer_cook: none }))
-}
-
 test "a slip is shown beside the better move, with the pot as it was" {
   parts = verdict_after("5^2", [:water])
   expect parts.heading == "The move that decided it: turn 1, when Cook 1 poured cold water."
@@ -55,17 +57,11 @@ test "the ending draws the pot as it stood on the deciding turn" (
   cups: Cups,
   choices: [u8; 10],
 ) {
-  var game = Game.new(laid_out(layout, cups)), pictures = List<Text>()
-  for choice in choices {
-    if game.is_over() { break }
-    pictures.push(picture.draw(game.pot))
-    game.play(pick(game.pot, choice))
-  }
-
+  Playthrough { game, stages } = play_through(laid_out(layout, cups), choices)
   decider = review.deciding_move(game) else return
   parts = parts_of(post_mortem(game, decider, Names { computer_cook: none }))
   expect parts.heading.starts_with("The move that decided it: turn {decider.number},")
-  expect parts.picture == pictures[decider.number - 1]
+  expect parts.picture == picture.draw(stages[decider.number - 1].pot)
 }
 
 test "a clean win names the move that kept it" {
@@ -80,17 +76,13 @@ test "an estimate is called one" {
 }
 
 test "a game without a deciding move says so" {
-  var game = Game.new(sketch("5^2"))
-  game.play(scoop(0, 0))
+  game = finished_game(sketch("5^2"))
   expect post_mortem(game, none, Names { computer_cook: none })
     == "No move decided it: the deal did."
 }
 
 test "a move that was solved is still an estimate if it only kept the result of a large pot" {
-  var game = Game.new(padded([], 13, 2))
-  while not game.is_over() { game.play(game.pot.moves()[0]) }
-  text = post_mortem(game, review.deciding_move(game), Names { computer_cook: none })
-  expect text.lines().last_items(2) == [
+  expect verdict_on(finished_game(padded([], 13, 2))).lines().last_items(2) == [
     "That's with perfect play by both cooks afterward.",
     "That this move decided it is an estimate: the pot began too large to solve.",
   ]
@@ -102,15 +94,11 @@ test "an ending names the last slip, if any, or else says once that it's an esti
   choices: [u8; 18],
 ) {
   size = each(12..=15)
-  var game = Game.new(padded(layout, size, cups)), solver = Solver.new(), last_slip: Int? = none
-  for choice in choices {
-    if game.is_over() { break }
-    was = solvers_favorite(edit solver, game)
-    game.play(pick(game.pot, choice))
-    if solvers_favorite(edit solver, game) != was { last_slip = game.history.size }
-  }
+  Playthrough { game, stages } = play_through(padded(layout, size, cups), choices)
+  var solver = Solver.new()
+  last_slip = last_change(stages.map(stage => solvers_favorite(edit solver, stage)))
 
-  text = post_mortem(game, review.deciding_move(game), Names { computer_cook: none })
+  text = verdict_on(game)
   is_certain =
     size <= 12 or (last_slip is some(number) and game.history[number - 1].pot.left() <= 12)
   expect text.count("estimate") == if is_certain { 0 } else { 1 }
@@ -119,19 +107,12 @@ test "an ending names the last slip, if any, or else says once that it's an esti
   }
 }
 
-// Both cooks play perfectly once the pot is small, so that a move in the large pot is often named.
 test "the ending's reason says only what the list of turns bears out" (
   layout: Layout,
   cups: Cups,
   choices: [u8; 7],
 ) {
-  var game = Game.new(padded(layout, 16, cups)), solver = Solver.new()
-  for choice in choices {
-    if game.pot.left() > 12 { game.play(pick(game.pot, choice)) }
-  }
-
-  while not game.is_over() { game.play(solver.best_move(game.pot).move) }
-
+  game = careless_then_perfect(layout, cups, choices)
   decider = review.deciding_move(game) else panic("a large pot always has a deciding move")
   reason = parts_of(post_mortem(game, decider, Names { computer_cook: none })).explanation[0]
   lessons = study.lessons(game)

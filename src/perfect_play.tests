@@ -28,3 +28,14 @@ fn favorite_given(game: Game, to_come: Int) -> Favorite {
   lead = game.lead(:first) + if game.to_move is :first { to_come } else { -to_come }
   if lead > 0 { :first } else if lead < 0 { :second } else { :neither }
 }
+
+// The number of the last turn that changed the favorite, given the favorite at each stage of a
+// game.
+pub fn last_change(favorites: [Favorite]) -> Int? {
+  var found: Int? = none
+  for number in 1..favorites.size {
+    if favorites[number] != favorites[number - 1] { found = number }
+  }
+
+  found
+}

@@ -1,3 +1,4 @@
+import ./games { Playthrough, play_through, play_through_by }
 import ./pot { Cups }
 import ./sketch { Layout, laid_out, padded, pick, scoop, sketch }
 
@@ -34,19 +35,15 @@ test "following the hint finishes at least as well as it said, whatever the othe
   cook: Cook,
   choices: [u8; 10],
 ) {
-  var game = Game.new(laid_out(layout, cups)), promised = List<Int>()
-  for choice in choices {
-    if game.is_over() { break }
-    if game.to_move == cook {
-      first = hint(game)[0]
-      promised.push(first.lead)
-      game.play(first.move)
-    } else {
-      game.play(pick(game.pot, choice))
-    }
-  }
+  var promised = List<Int>()
+  played = play_through_by(laid_out(layout, cups), choices, (game, choice) => {
+    if game.to_move != cook { return pick(game.pot, choice) }
+    first = hint(game)[0]
+    promised.push(first.lead)
+    first.move
+  })
 
-  expect game.is_over() and promised.all(lead => game.lead(cook) >= lead)
+  expect promised.all(lead => played.game.lead(cook) >= lead)
 }
 
 test "each turn's lesson has the figures of the hint that was there to be had" (
@@ -54,16 +51,14 @@ test "each turn's lesson has the figures of the hint that was there to be had" (
   cups: Cups,
   choices: [u8; 17],
 ) {
-  var game = Game.new(padded(layout, each(8, 14), cups)), expected = List<Lesson>()
-  for choice in choices {
-    if game.is_over() { break }
-    move = pick(game.pot, choice)
-    figures = hint(game)
-    played = figures.first_where(figure => figure.move == move) else panic("a move is missing")
+  Playthrough { game, stages } = play_through(padded(layout, each(8, 14), cups), choices)
+  var expected = List<Lesson>()
+  for at, turn in game.history {
+    figures = hint(stages[at])
+    played = figures.first_where(figure => figure.move == turn.move) else panic("a move is missing")
     is_beaten = figures.any(figure => figure.lead > played.lead)
     expected.push(Lesson { played, better: if is_beaten { figures.first() } else { none } })
-    game.play(move)
   }
 
-  expect game.is_over() and lessons(game) == expected
+  expect lessons(game) == expected
 }
