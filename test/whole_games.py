@@ -24,8 +24,6 @@ BEGAN_LARGE = "That this move decided it is an estimate: the pot began too large
 LOOKED_AHEAD = "That's an estimate from looking ahead, since the pot was too large to solve."
 SETTLED = "After this move the result was never in doubt. It was decided here or earlier."
 
-noise = random.Random(2)
-
 # A pot is its dumplings and its cups. A dumpling is its points and a timer, which is the turns
 # until it bursts, or else minus the turns until it rises.
 
@@ -314,7 +312,7 @@ def opening(number, announced):
     return ["", f"Playing again from turn {number}.", *stands, ""]
 
 
-def not_a_move(pot):
+def not_a_move(pot, noise):
     """Picks a line that should leave this pot as it is."""
     one, other = sorted(noise.choices(string.ascii_lowercase[:len(pot[0]) + 1], k=2))
     scoop = one if one == other else f"{one}-{other}"
@@ -337,7 +335,7 @@ def play(size, seed, choose, *options, replays=0):
     command = [os.environ["PROGRAM"], "-n", str(size), "-s", str(seed), *options]
     cooks = COOKS[options]
     lines, pot, scores, turns, announced, kept = [], None, dict.fromkeys(cooks, 0), [], [], 0
-    hints = {}
+    hints, noise = {}, random.Random(repr((size, seed, options)))
     with subprocess.Popen(command, stdin=subprocess.PIPE, stdout=subprocess.PIPE, text=True) as game:
         for line in game.stdout:
             line = line.rstrip("\n")
@@ -355,7 +353,7 @@ def play(size, seed, choose, *options, replays=0):
                     turn = Turn(cook, pot, scores[cook] - scores[other], None)
                     hints[pot, turn.lead] = reply(game, "hint", line)
                     check_hint(hints[pot, turn.lead], turn, cooks)
-                typed = not_a_move(pot) if noise.random() < 0.3 else choose(pot)
+                typed = not_a_move(pot, noise) if noise.random() < 0.3 else choose(pot)
                 print(typed, file=game.stdin, flush=True)
             elif told := re.match(r"Turn \d+\. .* (?:scooped (\S+)|poured)", line):
                 move = (told[1] or "water") if cook == "the computer" else typed
@@ -385,78 +383,110 @@ def play(size, seed, choose, *options, replays=0):
     return "\n".join(lines), scores[us] - scores[them]
 
 
-# Perfect play beats the computer by just the margin that it forecast.
-for seed, options in [(1, []), (2, []), (3, ["--computer-first"])]:
-    text, lead = play(12, seed, perfect_move, *options)
-    assert lead == 2 and "you would win by 2" in text and "announces" not in text, text
-
-# A tiny pot has no close deal, so its forecast can be a wide margin.
-for size in range(1, 8):
-    for options in [[], ["--computer-first"]]:
-        text, lead = play(size, 1, perfect_move, *options)
-        assert f"{'you' if lead > 0 else 'the computer'} would win by {abs(lead)}." in text, text
-
-# Against careless play, it announces margins and keeps to them, in small pots and large ones.
-rng, most_announced = random.Random(1), 0
-for size in [8, 12, 13, 16, 17, 21, 26]:
-    announced = []
-    for seed in range(3):
-        text, lead = play(size, seed, lambda pot: rng.choice(list(moves(pot))))
-        margins = [int(margin) for margin in re.findall(r"at least (\d+)", text)]
-        assert all(-lead >= margin for margin in margins), text
-        announced += margins
-        most_announced = max(most_announced, len(margins))
-    assert announced, size
-assert most_announced >= 3
-
-# Two people who both play perfectly finish as forecast, and nobody slips.
-for size in range(1, 11):
-    text, lead = play(size, size, perfect_move, "--two-cooks")
-    assert (f"Cook 1 would win by {lead}." if lead else "ends in a tie.") in text, text
-    assert "That led to" not in text, text
-
-# Two careless people get every result between them, in small pots and large ones.
-results = set()
-for size in [4, 6, 8, 10, 12, 13, 17, 26]:
-    for seed in range(12 if size <= 8 else 2):
-        _, lead = play(size, seed, lambda pot: rng.choice(list(moves(pot))), "--two-cooks")
-        results.add(sign(lead))
-assert results == {-1, 0, 1}, results
-
-# Games that are played again follow the same rules, and their endings and lists have the kept turns.
-stood = 0
-for size in [1, 5, 9, 13, 26]:
-    for options in COOKS:
-        text, _ = play(size, size, lambda pot: rng.choice(list(moves(pot))), *options, replays=3)
-        stood += "guarantee stands" in text
-assert stood
+def careless_player():
+    """Makes a player who picks any move. Each has its own random numbers, so trials are independent."""
+    rng = random.Random(1)
+    return lambda pot: rng.choice(list(moves(pot)))
 
 
-def careless_then_cunning(pot):
-    is_early = sum(each == GONE for each in pot[0]) < 4 or not is_small(pot)
-    return rng.choice(list(moves(pot))) if is_early else best_against_gentle(pot)
+def careless_then_cunning_player():
+    """Makes a player who starts carelessly, and then makes the most of the gentle computer's habits."""
+    careless = careless_player()
 
+    def choose(pot):
+        is_early = sum(each == GONE for each in pot[0]) < 4 or not is_small(pot)
+        return careless(pot) if is_early else best_against_gentle(pot)
 
-# The gentle computer keeps its word even to someone who knows how it plays.
-for size in [8, 12, 17, 26]:
-    announced = []
-    for seed in range(4):
-        text, lead = play(size, seed, careless_then_cunning, "--gentle")
-        margins = [int(margin) for margin in re.findall(r"at least (\d+)", text)]
-        assert all(-lead >= margin for margin in margins), text
-        announced += margins
-    assert announced, size
+    return choose
 
 
 def greedy_then_perfect(pot):
     return perfect_move(pot) if is_small(pot) else gentle_move(pot)
 
 
-# Someone who never slips in a small pot lost while it was large, so the offer has further to go.
-went_back = 0
-for size in [14, 17, 20]:
-    for options in [[], ["--computer-first"]]:
-        text, _ = play(size, size, greedy_then_perfect, *options)
-        named, offered = map(int, re.findall(r"(?:it:|from) turn (\d+),", text))
-        went_back += offered < named - 1
-assert went_back
+def check_margins_are_kept(sizes, seeds, choose, *options):
+    """Checks that each size has an announcement and that all are kept. Returns the most in a game."""
+    most = 0
+    for size in sizes:
+        counts = []
+        for seed in seeds:
+            text, lead = play(size, seed, choose, *options)
+            margins = [int(margin) for margin in re.findall(r"at least (\d+)", text)]
+            assert all(-lead >= margin for margin in margins), text
+            counts.append(len(margins))
+        assert any(counts), size
+        most = max(most, *counts)
+    return most
+
+
+def perfect_play_wins_by_the_forecast():
+    for seed, options in [(1, []), (2, []), (3, ["--computer-first"])]:
+        text, lead = play(12, seed, perfect_move, *options)
+        assert lead == 2 and "you would win by 2" in text and "announces" not in text, text
+
+
+def a_tiny_pot_ends_as_forecast():
+    """It has no close deal, so its forecast can be a wide margin."""
+    for size in range(1, 8):
+        for options in [[], ["--computer-first"]]:
+            text, lead = play(size, 1, perfect_move, *options)
+            assert f"{'you' if lead > 0 else 'the computer'} would win by {abs(lead)}." in text, text
+
+
+def the_computer_keeps_its_word_against_careless_play():
+    most_in_a_game = check_margins_are_kept([8, 12, 13, 16, 17, 21, 26], range(3), careless_player())
+    assert most_in_a_game >= 3
+
+
+def the_gentle_computer_keeps_its_word_to_someone_who_knows_how_it_plays():
+    """Only about half of these games are owed an announcement, so each size needs several."""
+    check_margins_are_kept([8, 12, 17, 26], range(8), careless_then_cunning_player(), "--gentle")
+
+
+def two_perfect_people_finish_as_forecast_with_no_slip():
+    for size in range(1, 11):
+        text, lead = play(size, size, perfect_move, "--two-cooks")
+        assert (f"Cook 1 would win by {lead}." if lead else "ends in a tie.") in text, text
+        assert "That led to" not in text, text
+
+
+def two_careless_people_get_every_result():
+    """Ties are rare, so most of the games have 6, where about one in twelve is tied."""
+    careless, results = careless_player(), set()
+    for size, games in {4: 12, 6: 60, 8: 12, 10: 2, 12: 2, 13: 2, 17: 2, 26: 2}.items():
+        for seed in range(games):
+            _, lead = play(size, seed, careless, "--two-cooks")
+            results.add(sign(lead))
+    assert results == {-1, 0, 1}, results
+
+
+def games_played_again_follow_the_same_rules():
+    """Their endings and lists have the kept turns too."""
+    careless, stood = careless_player(), 0
+    for size in [1, 5, 9, 13, 26]:
+        for options in COOKS:
+            text, _ = play(size, size, careless, *options, replays=3)
+            stood += "guarantee stands" in text
+    assert stood
+
+
+def the_offer_goes_further_back_after_a_loss_in_a_large_pot():
+    """Someone who never slips in a small pot can only have lost while it was large."""
+    went_back = 0
+    for size in [14, 17, 20]:
+        for options in [[], ["--computer-first"]]:
+            text, _ = play(size, size, greedy_then_perfect, *options)
+            named, offered = map(int, re.findall(r"(?:it:|from) turn (\d+),", text))
+            went_back += offered < named - 1
+    assert went_back
+
+
+if __name__ == "__main__":
+    perfect_play_wins_by_the_forecast()
+    a_tiny_pot_ends_as_forecast()
+    the_computer_keeps_its_word_against_careless_play()
+    the_gentle_computer_keeps_its_word_to_someone_who_knows_how_it_plays()
+    two_perfect_people_finish_as_forecast_with_no_slip()
+    two_careless_people_get_every_result()
+    games_played_again_follow_the_same_rules()
+    the_offer_goes_further_back_after_a_loss_in_a_large_pot()
