@@ -11,6 +11,7 @@ from fractions import Fraction
 
 FLOATS_FOR = {1: 4, 2: 3, 3: 2, 5: 2}
 GONE = (0, 0)
+PICTURE_HEIGHT = 10
 FILLINGS = {1: "cabbage", 2: "pork", 3: "shrimp", 5: "soup"}
 COOKS = {
     (): ["you", "the computer"],
@@ -30,17 +31,42 @@ SETTLED = "After this move the result was never in doubt. It was decided here or
 # A move that was made, with the pot and the lead as that cook found them.
 Turn = collections.namedtuple("Turn", "cook pot lead move")
 
+# What's printed after a game. `number` is the turn that the heading names, if it names one.
+Ending = collections.namedtuple("Ending", "outcome heading number picture explanation prompt")
 
-def read_picture(lines, size):
-    bottom = max(at for at, line in enumerate(lines) if line.startswith("\\_"))
+
+def read_picture(picture, size):
+    """Reads a pot from just the lines of its picture."""
+    _letters, burst_row, *water_rows, bottom, rise_row, census = picture
+    assert bottom.startswith("\\_"), picture
     dumplings = []
     for spot in range(size):
-        column = 2 + 4 * spot if size <= 16 else 1 + 3 * spot
-        bursts, *water, _, rises = (line[column:column + 3] for line in lines[bottom - 6:bottom + 2])
+        start = 2 + 4 * spot if size <= 16 else 1 + 3 * spot
+        bursts, *water, rises = (row[start:start + 3] for row in [burst_row, *water_rows, rise_row])
         points = [int(cell[1]) for cell in water if cell.startswith("(")]
         timer = int(bursts.strip(" !") or 0) - int(rises.strip() or 0)
         dumplings.append((points[0], timer) if points else GONE)
-    return tuple(dumplings), int(re.search(r"(\d) cups? of", lines[bottom + 2])[1])
+    return tuple(dumplings), int(re.search(r"(\d) cups? of", census)[1])
+
+
+def read_latest_pot(lines, size):
+    """Reads the pot above the scores that these lines end with."""
+    *above, _scores = lines
+    return read_picture(above[-PICTURE_HEIGHT:], size)
+
+
+def read_ending(lines):
+    """Takes apart what follows the last scores of a game."""
+    last_scores = max(at for at, line in enumerate(lines) if line.startswith("Score:"))
+    _scores, told_outcome, gap, heading, *body, last_gap, prompt = lines[last_scores:]
+    assert gap == last_gap == "", lines
+    if not body:
+        return Ending(told_outcome, heading, None, [], [], prompt)
+    number = int(re.match(r"The move that decided it: turn (\d+),", heading)[1])
+    gap_above, *rest = body
+    picture, (gap_below, *explanation) = rest[:PICTURE_HEIGHT], rest[PICTURE_HEIGHT:]
+    assert gap_above == gap_below == "", lines
+    return Ending(told_outcome, heading, number, picture, explanation, prompt)
 
 
 def rise(dumpling, turns):
@@ -218,33 +244,34 @@ def deed(turn):
     return "poured cold water" if turn.move == "water" else f"scooped {turn.move}"
 
 
-def check_ending(lines, turns):
-    """Checks the lines that follow the last score."""
+def check_verdict(ending, turns):
+    """Checks what the ending says about the move that decided the game."""
     decider = deciding_number(turns)
     if decider is None and is_small(turns[0].pot):
-        assert lines[2:] == ["No move decided it: the deal did."], lines
+        assert ending.heading == "No move decided it: the deal did." and not ending.picture, ending
         return
-    number = int(re.match(r"The move that decided it: turn (\d+),", lines[2])[1])
-    turn = turns[number - 1]
-    assert lines[2].endswith(f", when {turn.cook} {deed(turn)}."), lines
-    assert read_picture(lines, len(turn.pot[0])) == turn.pot, lines
+    assert ending.number, ending
+    turn = turns[ending.number - 1]
+    assert ending.heading.endswith(f", when {turn.cook} {deed(turn)}."), ending
+    assert read_picture(ending.picture, len(turn.pot[0])) == turn.pot, ending
     is_certain = is_small(turns[0].pot) or (decider and is_slip(turns[decider - 1]))
+    told_reason, *basis = ending.explanation
     if is_small(turn.pot):
-        basis = [SOLVED] if is_certain else [SOLVED, BEGAN_LARGE]
-        assert number == decider and lines[15:] == [reason(turn), *basis], lines
+        assert ending.number == decider and told_reason == reason(turn), ending
+        assert basis == ([SOLVED] if is_certain else [SOLVED, BEGAN_LARGE]), ending
     else:
         # Only a slip that looking ahead found comes before a choice that was solved.
-        assert not is_certain and lines[16:] == [LOOKED_AHEAD], lines
-        assert decider is None or lines[15].startswith("That led to"), lines
-        if not lines[15].startswith(("That led to", "Of ")):
-            assert lines[15] == SETTLED and all(is_small(later.pot) for later in turns[number:]), lines
+        assert not is_certain and basis == [LOOKED_AHEAD], ending
+        assert decider is None or told_reason.startswith("That led to"), ending
+        if not told_reason.startswith(("That led to", "Of ")):
+            assert told_reason == SETTLED, ending
+            assert all(is_small(later.pot) for later in turns[ending.number:]), ending
 
 
-def offered_turn(verdict, turns, is_lost, hints):
-    named = re.match(r"The move that decided it: turn (\d+),", verdict)
-    number = int(named[1]) if named else 1
+def offered_turn(ending, turns, hints):
+    number = ending.number or 1
     start = number - 1 if number > 1 and turns[number - 1].cook == "the computer" else number
-    if not is_lost:
+    if not ending.outcome.startswith("The computer won"):
         return start
     return max((at for at, turn in enumerate(turns[:start], 1) if had_chance(turn, hints)), default=1)
 
@@ -264,13 +291,14 @@ def figure(turn, move, cooks):
 
 
 def check_hint(lines, turn, cooks):
-    assert lines[0] == "Who would win after each move, with perfect play:", lines
+    heading, *rows = lines
+    assert heading == "Who would win after each move, with perfect play:", lines
     if is_small(turn.pot):
         ranked = sorted(leads(turn), key=leads(turn).get, reverse=True)
-        assert lines[1:] == [f"  {move:7}{figure(turn, move, cooks)}" for move in ranked], lines
+        assert rows == [f"  {move:7}{figure(turn, move, cooks)}" for move in ranked], lines
     else:
-        assert sorted(line.split()[0] for line in lines[1:]) == sorted(moves(turn.pot)), lines
-        assert all(line.endswith(" (estimate)") for line in lines[1:]), lines
+        assert sorted(row.split()[0] for row in rows) == sorted(moves(turn.pot)), lines
+        assert all(row.endswith(" (estimate)") for row in rows), lines
 
 
 def check_list(lines, turns, cooks):
@@ -293,13 +321,12 @@ def check_game(lines, turns, kept, announced, scores, hints, is_gentle):
     told = list(enumerate(turns, 1))[kept:]
     accounts = [line for number, turn in told for line in account(number, turn)]
     assert [line for line in lines if re.match(r"Turn |  (Pop!|The|That) ", line)] == accounts, lines
-    last_score = max(at for at, line in enumerate(lines) if line.startswith("Score:"))
-    assert lines[last_score + 1] == outcome(scores), lines
-    check_ending(lines[last_score + 1:-2], turns)
-    is_lost = outcome(scores).startswith("The computer won")
-    number = offered_turn(lines[last_score + 3], turns, is_lost, hints)
+    ending = read_ending(lines)
+    assert ending.outcome == outcome(scores), ending
+    check_verdict(ending, turns)
+    number = offered_turn(ending, turns, hints)
     prompt = f"Type again to play from turn {number}, again N for turn N, turns for a list, or quit."
-    assert lines[-2:] == ["", prompt], lines
+    assert ending.prompt == prompt, ending
     return number
 
 
@@ -343,9 +370,9 @@ def play(size, seed, choose, *options, replays=0):
             cook, other = cooks[len(turns) % 2], cooks[1 - len(turns) % 2]
             if line.startswith("Score:"):
                 if not pot:
-                    pot = read_picture(lines, size)
+                    pot = read_latest_pot(lines, size)
                     assert forecast(pot, cooks) in lines, (command, lines[-14:])
-                assert read_picture(lines, size) == pot, (command, lines[-12:])
+                assert read_latest_pot(lines, size) == pot, (command, lines[-12:])
                 assert line == "Score: " + ", ".join(f"{who} {scores[who]}" for who in cooks), command
             elif line.endswith("our move?"):
                 assert line == ("Your move?" if cook == "you" else f"{cook}, your move?"), command
