@@ -1,6 +1,7 @@
 #!/usr/bin/env python3
 """Plays the built program, $PROGRAM, knowing only the printed rules and the first picture."""
 import collections
+import contextlib
 import functools
 import os
 import random
@@ -35,6 +36,9 @@ Turn = collections.namedtuple("Turn", "cook pot lead move")
 Ending = collections.namedtuple("Ending", "outcome heading number picture explanation prompt")
 
 
+# Reading what the program prints.
+
+
 def read_picture(picture, size):
     """Reads a pot from just the lines of its picture."""
     _letters, burst_row, *water_rows, bottom, rise_row, census = picture
@@ -67,6 +71,9 @@ def read_ending(lines):
     picture, (gap_below, *explanation) = rest[:PICTURE_HEIGHT], rest[PICTURE_HEIGHT:]
     assert gap_above == gap_below == "", lines
     return Ending(told_outcome, heading, number, picture, explanation, prompt)
+
+
+# A second copy of the rules, and of the words for them.
 
 
 def rise(dumpling, turns):
@@ -244,6 +251,77 @@ def deed(turn):
     return "poured cold water" if turn.move == "water" else f"scooped {turn.move}"
 
 
+def offered_turn(ending, turns, hints):
+    number = ending.number or 1
+    start = number - 1 if number > 1 and turns[number - 1].cook == "the computer" else number
+    if not ending.outcome.startswith("The computer won"):
+        return start
+    return max((at for at, turn in enumerate(turns[:start], 1) if had_chance(turn, hints)), default=1)
+
+
+def had_chance(turn, hints):
+    """Says whether it was our turn, with a win or a tie in its hint. `hints` has the large pots'."""
+    if turn.cook != "you":
+        return False
+    if is_small(turn.pot):
+        return max(leads(turn).values()) >= 0
+    return any("you by" in line or "a tie" in line for line in hints[turn.pot, turn.lead])
+
+
+def figure(turn, move, cooks):
+    lead, other = leads(turn)[move], cooks[cooks[0] == turn.cook]
+    return f"{turn.cook if lead > 0 else other} by {abs(lead)}" if lead else "a tie"
+
+
+class Game:
+    """The game as the rules have it, and what the program has announced and hinted along the way."""
+
+    def __init__(self, deal, options):
+        self.pot, self.size = deal, len(deal[0])
+        self.cooks, self.is_gentle = COOKS[options], "--gentle" in options
+        self.turns = []
+        self.kept = 0  # How many of those turns come from an earlier game.
+        self.announced = []  # Each announcement, with the number of its turn.
+        self.hints = {}  # The lines of each hint, by the pot and the lead that it was for.
+
+    def to_move(self):
+        return self.cooks[len(self.turns) % 2]
+
+    def scores(self):
+        scores = dict.fromkeys(self.cooks, 0)
+        for turn in self.turns:
+            gain, _ = moves(turn.pot)[turn.move]
+            scores[turn.cook] += gain
+        return scores
+
+    def lead(self, cook):
+        return sum(score if who == cook else -score for who, score in self.scores().items())
+
+    def turn_of(self, move):
+        return Turn(self.to_move(), self.pot, self.lead(self.to_move()), move)
+
+    def play(self, move):
+        self.turns.append(self.turn_of(move))
+        _, self.pot = moves(self.pot)[move]
+
+    def go_back_to(self, number):
+        self.kept = number - 1
+        self.pot, self.turns = self.turns[self.kept].pot, self.turns[:self.kept]
+        self.announced = [(at, words) for at, words in self.announced if at <= self.kept]
+
+
+def opening(game):
+    """Gives the lines before the first picture of a game that's played again."""
+    stands = [
+        "The computer's guarantee stands: it will finish " + line[line.index("at least"):-1]
+        for _, line in game.announced[-1:]
+    ]
+    return ["", f"Playing again from turn {game.kept + 1}.", *stands, ""]
+
+
+# Checking what was printed against those rules.
+
+
 def check_verdict(ending, turns):
     """Checks what the ending says about the move that decided the game."""
     decider = deciding_number(turns)
@@ -266,28 +344,6 @@ def check_verdict(ending, turns):
         if not told_reason.startswith(("That led to", "Of ")):
             assert told_reason == SETTLED, ending
             assert all(is_small(later.pot) for later in turns[ending.number:]), ending
-
-
-def offered_turn(ending, turns, hints):
-    number = ending.number or 1
-    start = number - 1 if number > 1 and turns[number - 1].cook == "the computer" else number
-    if not ending.outcome.startswith("The computer won"):
-        return start
-    return max((at for at, turn in enumerate(turns[:start], 1) if had_chance(turn, hints)), default=1)
-
-
-def had_chance(turn, hints):
-    """Says whether it was our turn, with a win or a tie in its hint. `hints` has the large pots'."""
-    if turn.cook != "you":
-        return False
-    if is_small(turn.pot):
-        return max(leads(turn).values()) >= 0
-    return any("you by" in line or "a tie" in line for line in hints[turn.pot, turn.lead])
-
-
-def figure(turn, move, cooks):
-    lead, other = leads(turn)[move], cooks[cooks[0] == turn.cook]
-    return f"{turn.cook if lead > 0 else other} by {abs(lead)}" if lead else "a tie"
 
 
 def check_hint(lines, turn, cooks):
@@ -315,28 +371,65 @@ def check_list(lines, turns, cooks):
     assert re.fullmatch(pattern, "\n".join(lines)), (pattern, lines)
 
 
-def check_game(lines, turns, kept, announced, scores, hints, is_gentle):
-    """Checks the lines of a game that began after `kept` turns, and returns the turn on offer."""
-    assert announced == announcements(turns, is_gentle), announced
-    told = list(enumerate(turns, 1))[kept:]
+def check_pot_and_scores(lines, game):
+    """Checks the picture and the scores that these lines end with."""
+    assert read_latest_pot(lines, game.size) == game.pot, lines
+    scores = ", ".join(f"{who} {score}" for who, score in game.scores().items())
+    assert lines[-1] == f"Score: {scores}", lines
+
+
+def check_game(lines, game):
+    """Checks the lines of a finished game, and returns the turn on offer."""
+    assert not moves(game.pot), lines
+    assert game.announced == announcements(game.turns, game.is_gentle), game.announced
+    told = list(enumerate(game.turns, 1))[game.kept:]
     accounts = [line for number, turn in told for line in account(number, turn)]
     assert [line for line in lines if re.match(r"Turn |  (Pop!|The|That) ", line)] == accounts, lines
     ending = read_ending(lines)
-    assert ending.outcome == outcome(scores), ending
-    check_verdict(ending, turns)
-    number = offered_turn(ending, turns, hints)
+    assert ending.outcome == outcome(game.scores()), ending
+    check_verdict(ending, game.turns)
+    number = offered_turn(ending, game.turns, game.hints)
     prompt = f"Type again to play from turn {number}, again N for turn N, turns for a list, or quit."
     assert ending.prompt == prompt, ending
     return number
 
 
-def opening(number, announced):
-    """Gives the lines before the first picture of a game that's played again."""
-    stands = [
-        "The computer's guarantee stands: it will finish " + line[line.index("at least"):-1]
-        for _, line in announced[-1:]
-    ]
-    return ["", f"Playing again from turn {number}.", *stands, ""]
+# Playing the program.
+
+
+class Program:
+    """The running program, which is read and written a line at a time."""
+
+    def __init__(self, process):
+        self.process = process
+
+    def read(self):
+        line = self.process.stdout.readline()
+        assert line, "the program stopped early"
+        return line.rstrip("\n")
+
+    def type(self, line):
+        print(line, file=self.process.stdin, flush=True)
+
+    def reply(self, typed, prompt):
+        """Types a line, and returns what's printed before the prompt comes back."""
+        self.type(typed)
+        return list(iter(self.read, prompt))
+
+    def quit(self):
+        printed, _ = self.process.communicate("quit\n")
+        assert printed == "" and self.process.returncode == 0, printed
+
+
+@contextlib.contextmanager
+def running(*arguments):
+    """Starts the program, and names its arguments if a check fails."""
+    command = [os.environ["PROGRAM"], *arguments]
+    with subprocess.Popen(command, stdin=subprocess.PIPE, stdout=subprocess.PIPE, text=True) as process:
+        try:
+            yield Program(process)
+        except Exception as failure:
+            raise AssertionError(f"in a game of {' '.join(arguments)}") from failure
 
 
 def not_a_move(pot, noise):
@@ -347,10 +440,64 @@ def not_a_move(pot, noise):
     return noise.choice([line for line in lines if line not in moves(pot)])
 
 
-def reply(game, typed, last):
-    """Types a line, and returns what's printed before the line `last`."""
-    print(typed, file=game.stdin, flush=True)
-    return list(iter(lambda: next(game.stdout).rstrip("\n"), last))
+def start_game(program, size, options):
+    """Reads up to the first scores, and returns the game that was dealt and those lines."""
+    lines = [program.read()]
+    while not lines[-1].startswith("Score:"):
+        lines.append(program.read())
+    game = Game(read_latest_pot(lines, size), options)
+    assert forecast(game.pot, game.cooks) in lines, lines
+    assert not any("announces" in line for line in lines), lines
+    check_pot_and_scores(lines, game)
+    return game, lines
+
+
+def answer_prompt(program, game, prompt, choose, noise):
+    """Types a move or now and then a stray line, often after a hint. Returns what it typed."""
+    cook = game.to_move()
+    assert prompt == ("Your move?" if cook == "you" else f"{cook}, your move?"), prompt
+    if noise.random() < 0.3 or not is_small(game.pot):
+        turn, hint = game.turn_of(None), program.reply("hint", prompt)
+        check_hint(hint, turn, game.cooks)
+        game.hints[turn.pot, turn.lead] = hint
+    typed = not_a_move(game.pot, noise) if noise.random() < 0.3 else choose(game.pot)
+    program.type(typed)
+    return typed
+
+
+def follow_game(program, game, choose, noise):
+    """Keeps `game` in step with the program. Returns the lines up to the prompt after the ending."""
+    lines = []
+    while True:
+        line = program.read()
+        lines.append(line)
+        if line.startswith("Score:"):
+            check_pot_and_scores(lines, game)
+        elif line.endswith("our move?"):
+            typed = answer_prompt(program, game, line, choose, noise)
+        elif told := re.match(r"Turn \d+\. .* (?:scooped (\S+)|poured)", line):
+            game.play((told[1] or "water") if game.to_move() == "the computer" else typed)
+        elif "announces" in line:
+            game.announced.append((len(game.turns), line))
+        elif line.startswith("Type again"):
+            return lines
+
+
+def check_requests(program, game, prompt):
+    """Asks for the list of turns, and for a turn that the game didn't have."""
+    check_list(program.reply("turns", prompt), game.turns, game.cooks)
+    too_late = program.reply(f"again {len(game.turns) + 1}", prompt)
+    assert too_late == [f"That game had turns 1 to {len(game.turns)}."], too_late
+
+
+def go_back(program, game, offered, noise):
+    """Asks for any turn, or just for the one on offer. Returns the lines that open the new game."""
+    number = noise.choice([None, *range(1, len(game.turns) + 1)])
+    program.type(f"again {number or ''}")
+    game.go_back_to(number or offered)
+    lines = [program.read() for _ in opening(game)]
+    assert lines == opening(game), lines
+    return lines
 
 
 def play(size, seed, choose, *options, replays=0):
@@ -359,55 +506,20 @@ def play(size, seed, choose, *options, replays=0):
     Of two people, we're the first. With `replays`, it goes back that many times, checks every
     game, and returns the last.
     """
-    command = [os.environ["PROGRAM"], "-n", str(size), "-s", str(seed), *options]
-    cooks = COOKS[options]
-    lines, pot, scores, turns, announced, kept = [], None, dict.fromkeys(cooks, 0), [], [], 0
-    hints, noise = {}, random.Random(repr((size, seed, options)))
-    with subprocess.Popen(command, stdin=subprocess.PIPE, stdout=subprocess.PIPE, text=True) as game:
-        for line in game.stdout:
-            line = line.rstrip("\n")
-            lines.append(line)
-            cook, other = cooks[len(turns) % 2], cooks[1 - len(turns) % 2]
-            if line.startswith("Score:"):
-                if not pot:
-                    pot = read_latest_pot(lines, size)
-                    assert forecast(pot, cooks) in lines, (command, lines[-14:])
-                assert read_latest_pot(lines, size) == pot, (command, lines[-12:])
-                assert line == "Score: " + ", ".join(f"{who} {scores[who]}" for who in cooks), command
-            elif line.endswith("our move?"):
-                assert line == ("Your move?" if cook == "you" else f"{cook}, your move?"), command
-                if noise.random() < 0.3 or not is_small(pot):
-                    turn = Turn(cook, pot, scores[cook] - scores[other], None)
-                    hints[pot, turn.lead] = reply(game, "hint", line)
-                    check_hint(hints[pot, turn.lead], turn, cooks)
-                typed = not_a_move(pot, noise) if noise.random() < 0.3 else choose(pot)
-                print(typed, file=game.stdin, flush=True)
-            elif told := re.match(r"Turn \d+\. .* (?:scooped (\S+)|poured)", line):
-                move = (told[1] or "water") if cook == "the computer" else typed
-                turns.append(Turn(cook, pot, scores[cook] - scores[other], move))
-                gain, pot = moves(pot)[move]
-                scores[cook] += gain
-            elif "announces" in line:
-                announced.append((len(turns), line))
-            elif line.startswith("Type again"):
-                offered = check_game(lines, turns, kept, announced, scores, hints, "--gentle" in options)
-                check_list(reply(game, "turns", line), turns, cooks)
-                too_late = reply(game, f"again {len(turns) + 1}", line)
-                assert too_late == [f"That game had turns 1 to {len(turns)}."], command
-                if not replays:
-                    assert game.communicate("quit\n")[0] == "", command
-                    break
-                number = noise.randint(0, len(turns))
-                print(f"again {number or ''}", file=game.stdin, flush=True)
-                kept, replays = (number or offered) - 1, replays - 1
-                pot, turns = turns[kept].pot, turns[:kept]
-                scores = {who: sum(moves(t.pot)[t.move][0] for t in turns if t.cook == who) for who in cooks}
-                announced = [(at, words) for at, words in announced if at <= kept]
-                lines = opening(kept + 1, announced)
-                assert [next(game.stdout).rstrip("\n") for _ in lines] == lines, command
-    assert game.returncode == 0 and not moves(pot) and lines[-1].startswith("Type again"), command
-    us, them = reversed(cooks) if cooks[0] == "the computer" else cooks
-    return "\n".join(lines), scores[us] - scores[them]
+    noise = random.Random(repr((size, seed, options)))
+    with running("-n", str(size), "-s", str(seed), *options) as program:
+        game, lines = start_game(program, size, options)
+        for replay in range(replays + 1):
+            lines += follow_game(program, game, choose, noise)
+            offered = check_game(lines, game)
+            check_requests(program, game, prompt=lines[-1])
+            if replay < replays:
+                lines = go_back(program, game, offered, noise)
+        program.quit()
+    return "\n".join(lines), game.lead("you" if "you" in game.cooks else "Cook 1")
+
+
+# The trials, and their players.
 
 
 def careless_player():
