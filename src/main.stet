@@ -7,6 +7,7 @@ import ./contest { Contest, Strength }
 import ./deal { PotSize }
 import ./game { Cook, Game }
 import ./narration { Names }
+import ./offer
 import ./picture
 import ./pot { Move }
 import ./review { Decider }
@@ -86,7 +87,7 @@ fn play_games(take first: Contest, names: Names) {
   claim before ask_for_turn(ended, offered, _) {
     last show_ending(shown, _) returned decider
       and shown == ended
-      and review.is_right_offer(offered, ended, decider, first.computer_cook)
+      and offer.is_right_offer(offered, ended, decider, first.computer_cook)
   }
 
   // It goes back into the game that just ended, to the turn that was asked for.
@@ -108,7 +109,7 @@ fn play_games(take first: Contest, names: Names) {
     }
 
     decider = show_ending(contest.game, names)
-    offered = review.turn_to_offer(contest.game, decider, contest.computer_cook)
+    offered = offer.turn_to_offer(contest.game, decider, contest.computer_cook)
     number = ask_for_turn(contest.game, offered, names) else return
     contest = contest.before_turn(number)
     Console.print("\n{narration.playing_again(number, contest.guarantee)}")
