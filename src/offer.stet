@@ -1,12 +1,13 @@
 // Chooses the turn that a finished game offers for playing again.
 import ./computer { rating }
-import ./game { Cook, Game, Turn }
+import ./game { Cook, Game }
 import ./review { Decider }
 import ./solver { Solver }
 
 // Whether it was a person's turn, and its hint has a move that wins or ties for them.
-spec fn had_chance(turn: Turn, computer_cook: Cook?) -> Bool {
-  turn.cook != computer_cook
+spec fn had_chance(game: Game, number: Int, computer_cook: Cook?) -> Bool {
+  game.history.get(number - 1) is some(turn)
+    and turn.cook != computer_cook
     and any move in turn.pot.moves() { turn.lead + rating(turn.pot, move) >= 0 }
 }
 
@@ -26,17 +27,14 @@ pub spec fn is_right_offer(
 
   if computer_cook is some(cook) and game.score(cook) > game.score(cook.other()) {
     1 <= offered <= start
-      and (offered == 1
-        or (game.history.get(offered - 1) is some(turn) and had_chance(turn, computer_cook)))
-      and every at, passed in game.history {
-        if offered <= at < start { not had_chance(passed, computer_cook) }
-      }
+      and (offered == 1 or had_chance(game, offered, computer_cook))
+      and every passed in offered + 1..=start { not had_chance(game, passed, computer_cook) }
   } else {
     offered == start
   }
 }
 
-// The turn that's offered for playing again, so that a person gets to choose differently.
+// The number of the turn that's offered, so that a person gets to choose differently.
 pub fn turn_to_offer(game: Game, decider: Decider?, computer_cook: Cook?) -> Int {
   require if decider is some(named) { 1 <= named.number <= game.history.size }
   claim is_right_offer(result, game, decider, computer_cook)
@@ -47,16 +45,18 @@ pub fn turn_to_offer(game: Game, decider: Decider?, computer_cook: Cook?) -> Int
   if not is_lost { return start }
 
   // Turn 1 isn't rated, since it's offered whatever its hint shows.
-  var solver = Solver.new()
-  for at in reverse 1..start {
-    invariant every passed in at..start { not had_chance(game.history[passed], computer_cook) }
+  var solver = Solver.new(), number = start
+  while number > 1 {
+    invariant every passed in number + 1..=start { not had_chance(game, passed, computer_cook) }
 
-    turn = game.history[at]
-    if turn.cook == computer_cook { continue }
+    turn = game.history[number - 1]
+    if turn.cook != computer_cook {
+      // allow(slow-guard): one look along the row is nothing beside the search.
+      best = computer.best_move(edit solver, turn.pot)
+      if turn.lead + best.margin >= 0 { return number }
+    }
 
-    // allow(slow-guard): one look along the row is nothing beside the search.
-    best = computer.best_move(edit solver, turn.pot)
-    if turn.lead + best.margin >= 0 { return at + 1 }
+    number -= 1
   }
 
   1
