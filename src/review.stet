@@ -31,11 +31,13 @@ spec fn is_slip(turn: Turn) -> Bool {
 
 // The cook's final lead, if they make this move and both play their best afterward.
 spec fn lead_after(turn: Turn, move: Move) -> Int {
-  if turn.pot.allows(move) { turn.lead + margin_of(turn.pot, move) } else { 0 }
+  require turn.pot.allows(move)
+
+  turn.lead + margin_of(turn.pot, move)
 }
 
-// This is 1 if the cook won the game, 0 if they tied and -1 if they lost.
-spec fn ending_of(game: Game, cook: Cook) -> Int {
+// A result is the sign of a final lead: 1 if the cook won, 0 if they tied and -1 if they lost.
+spec fn result_of(game: Game, cook: Cook) -> Int {
   (game.score(cook) - game.score(cook.other())).sign()
 }
 
@@ -47,6 +49,8 @@ spec fn good_moves_of(turn: Turn) -> Int {
 
 // Whether all that the reason says about the turn is so, by perfect play.
 spec fn Reason.is_true_of(self, turn: Turn) -> Bool {
+  require turn.pot.allows(turn.move)
+
   match self {
     :slip(margin, better, better_margin) => is_slip(turn)
       and margin == lead_after(turn, turn.move)
@@ -110,7 +114,7 @@ pub fn deciding_move(game: Game) -> Decider? {
   // In a small pot the reason's margins and counts are exact, and it's about the actual result.
   claim if result is some(named) and is_small(named.turn.pot) {
     named.reason.is_true_of(named.turn)
-      and lead_after(named.turn, named.turn.move).sign() == ending_of(game, named.turn.cook)
+      and lead_after(named.turn, named.turn.move).sign() == result_of(game, named.turn.cook)
   }
 
   // No slip in a small pot is passed over, unless for a later one.
@@ -146,14 +150,14 @@ pub fn deciding_move(game: Game) -> Decider? {
         and named.reason is :narrow_path(_, _)
         and if is_small(named.turn.pot) {
           named.reason.is_true_of(named.turn)
-            and lead_after(named.turn, named.turn.move).sign() == ending_of(game, named.turn.cook)
+            and lead_after(named.turn, named.turn.move).sign() == result_of(game, named.turn.cook)
         }
     }
 
     // For as long as the pots are small, the result was already what it came to be.
     invariant if game.history.get(at) is some(next) and is_small(next.pot) {
       has_no_slip_after(game, at)
-        and (next.lead + best_margin(next.pot)).sign() == ending_of(game, next.cook)
+        and (next.lead + best_margin(next.pot)).sign() == result_of(game, next.cook)
     }
 
     invariant every later in at..game.history.size {
@@ -164,7 +168,7 @@ pub fn deciding_move(game: Game) -> Decider? {
     invariant if hardest is some(named) { named.number > at }
 
     proof no_move_beats_the_best(turn.pot, turn.move)
-    reason = significance(edit solver, turn, game.lead(turn.cook).sign()) else continue
+    reason = reason_it_mattered(edit solver, turn, game.lead(turn.cook).sign()) else continue
     decider = Decider { number: at + 1, turn, reason }
     if reason is :slip(_, _, _) { return decider }
     if hardest is some(rival) and not decider.is_harder_than(rival) { continue }
@@ -180,21 +184,29 @@ fn last_large_turn(game: Game) -> Decider? {
   Decider { number: at + 1, turn: game.history[at], reason: :settled }
 }
 
-// `ending` is 1 if the cook went on to win, 0 if they tied and -1 if they lost.
-fn significance(edit solver: Solver, turn: Turn, ending: Int) -> Reason? {
+// Finds why this turn may have decided the game: its move was a slip, or it kept a result that some
+// other move would have lost. Returns none if every move led to the same result.
+//
+// `actual_result` is 1 if the cook went on to win, 0 if they tied and -1 if they lost. A move that
+// led to any other result also gets none, since it can't be why the game ended as it did. Either a
+// later slip undid it, or the pot was large and looking ahead misjudged it.
+fn reason_it_mattered(edit solver: Solver, turn: Turn, actual_result: Int) -> Reason? {
   proved require turn.pot.allows(turn.move)
-  claim if is_small(turn.pot) and (turn.lead + margin_of(turn.pot, turn.move)).sign() == ending {
+  claim if is_small(turn.pot)
+      and (turn.lead + margin_of(turn.pot, turn.move)).sign() == actual_result {
     (result is some(:slip(_, _, _))) == is_slip(turn)
   }
 
   claim if is_small(turn.pot) and result is some(reason) {
-    reason.is_true_of(turn) and lead_after(turn, turn.move).sign() == ending
+    reason.is_true_of(turn) and lead_after(turn, turn.move).sign() == actual_result
   }
 
-  claim if had_choice(turn) and lead_after(turn, turn.move).sign() == ending { result is not none }
+  claim if had_choice(turn) and lead_after(turn, turn.move).sign() == actual_result {
+    result is not none
+  }
 
   margin = turn.lead + computer.rate(edit solver, turn.pot, turn.move).margin
-  if margin.sign() != ending { return none }
+  if margin.sign() != actual_result { return none }
 
   choices = turn.pot.moves().map(move => computer.rate(edit solver, turn.pot, move))
   best = choices.max_by(choice => choice.margin) else panic("the move that was played is a choice")
@@ -204,9 +216,9 @@ fn significance(edit solver: Solver, turn: Turn, ending: Int) -> Reason? {
   }
 
   better_margin = turn.lead + best.margin
-  if better_margin.sign() > ending { return :slip(margin, best.move, better_margin) }
+  if better_margin.sign() > actual_result { return :slip(margin, best.move, better_margin) }
 
-  good_moves = choices.count(choice => (turn.lead + choice.margin).sign() == ending)
+  good_moves = choices.count(choice => (turn.lead + choice.margin).sign() == actual_result)
   if good_moves < choices.size { :narrow_path(good_moves, choices.size) } else { none }
 }
 
