@@ -5,8 +5,8 @@ import system
 import ./command
 import ./contest { Contest, Strength }
 import ./deal { PotSize }
-import ./game { Cook, Game }
-import ./narration { Names }
+import ./game { Cook }
+import ./narration
 import ./offer
 import ./picture
 import ./pot { Move }
@@ -34,15 +34,16 @@ fn Options.strength(self) -> Strength {
 
 fn main() -> u8 {
   // The pot that's played is the one whose forecast was printed, for the same players.
-  claim before play_games(contest, names) {
-    contest.computer_cook == names.computer_cook
-      and any narration.forecast(dealt, named) returned text {
-        dealt.pot == contest.game.pot and named == names and Console.print(text) called
-      }
+  claim before play_games(contest) {
+    any narration.forecast(dealt, computer_cook) returned text {
+      dealt.pot == contest.game.pot
+        and computer_cook == contest.computer_cook
+        and Console.print(text) called
+    }
   }
 
   // The computer is gentle just when that was asked for.
-  claim before play_games(contest, _) {
+  claim before play_games(contest) {
     last cli.read<Options> returned asked and (contest.strength is :gentle) == asked.gentle
   }
 
@@ -55,25 +56,23 @@ fn main() -> u8 {
 
   options = cli.read<Options>("dumpling") catch e { return cli.report(e) }
   seed = options.seed else Random.below(100_000)
-  names = Names { computer_cook: options.computer_cook() }
 
   // Finding a close deal can take a few seconds, so the rules are there to read meanwhile.
   Console.print("THE LAST GOOD DUMPLING (seed {seed})\n\n{narration.rules()}\n")
-  dealt = deal.close_deal(seed, options.dumplings, names.computer_cook)
-  Console.print(narration.forecast(dealt, names))
+  dealt = deal.close_deal(seed, options.dumplings, options.computer_cook())
+  contest = Contest.new(dealt.pot, options.computer_cook(), options.strength())
+  Console.print(narration.forecast(dealt, contest.computer_cook))
   if options.gentle { Console.print("The computer is playing gently.") }
-  contest = Contest.new(dealt.pot, names.computer_cook, options.strength())
-  play_games(contest, names) catch e { return io.report(2, "dumpling: {e}") }
+  play_games(contest) catch e { return io.report(2, "dumpling: {e}") }
 
   0
 }
 
 // Plays the game, and then again from any turn of the latest one, until a person leaves.
-fn play_games(take first: Contest, names: Names) {
+fn play_games(take first: Contest) {
   // The first game is the one that was dealt, and each later one is what going back gave.
-  claim before play(played, named) {
-    named == names
-      and played.computer_cook == first.computer_cook
+  claim before play(played) {
+    played.computer_cook == first.computer_cook
       and played.strength == first.strength
       and played.game.deal == first.game.deal
       and if Contest.before_turn never called {
@@ -84,15 +83,15 @@ fn play_games(take first: Contest, names: Names) {
   }
 
   // The turn that's offered is the right one for that game, and for the move that its ending named.
-  claim before ask_for_turn(ended, offered, _) {
-    last show_ending(shown, _) returned decider
-      and shown == ended
-      and offer.is_right_offer(offered, ended, decider, first.computer_cook)
+  claim before ask_for_turn(ended, offered) {
+    last show_ending(shown) returned decider
+      and shown.game == ended.game
+      and offer.is_right_offer(offered, ended.game, decider, first.computer_cook)
   }
 
   // It goes back into the game that just ended, to the turn that was asked for.
   claim before Contest.before_turn(finished, number) {
-    last ask_for_turn(ended, _, _) returned asked and ended == finished.game and asked == number
+    last ask_for_turn(ended, _) returned asked and ended.game == finished.game and asked == number
   }
 
   // The guarantee that's said to stand is the one that binds the computer in the new game.
@@ -102,34 +101,34 @@ fn play_games(take first: Contest, names: Names) {
 
   var contest = first
   loop {
-    play(edit contest, names)
+    play(edit contest)
     if not contest.game.is_over() {
       Console.print("The pot is left to boil. Goodbye!")
       return
     }
 
-    decider = show_ending(contest.game, names)
+    decider = show_ending(contest)
     offered = offer.turn_to_offer(contest.game, decider, contest.computer_cook)
-    number = ask_for_turn(contest.game, offered, names) else return
+    number = ask_for_turn(contest, offered) else return
     contest = contest.before_turn(number)
     Console.print("\n{narration.playing_again(number, contest.guarantee)}")
   }
 }
 
 // Plays until the game is over, or a person leaves.
-fn play(edit contest: Contest, names: Names) {
+fn play(edit contest: Contest) {
   claim contest.game.deal == old contest.game.deal
   claim contest.computer_cook == old contest.computer_cook
   claim contest.strength == old contest.strength
 
   // A person is asked about the game that was just shown.
-  claim before ask(game, _) { last show(shown, _) returned _ and shown == game }
+  claim before ask(asked) { last show(shown) returned _ and shown.game == asked.game }
 
   // Their turn is only spent on the move that they gave.
-  claim before Contest.play_person(_, move) { last ask(_, _) returned given and given == move }
+  claim before Contest.play_person(_, move) { last ask(_) returned given and given == move }
 
   // By the time a person is asked to move, every margin that the computer guaranteed is printed.
-  claim before ask(_, _) { is_every_margin_printed() }
+  claim before ask(_) { is_every_margin_printed() }
 
   // It announces no margin but the one that it has just guaranteed.
   claim before narration.announcement(margin) {
@@ -139,17 +138,18 @@ fn play(edit contest: Contest, names: Names) {
   while not contest.game.is_over() {
     invariant contest.game.is_over() or is_every_margin_printed()
 
-    show(contest.game, names)
+    show(contest)
     var announced: Int? = none
     if contest.is_computers_turn() {
       announced = contest.play_computer()
     } else {
-      move = ask(contest.game, names) else return
+      move = ask(contest) else return
       contest.play_person(move)
     }
 
     turn = contest.game.history.last() else panic("a move was just played")
-    Console.print("\nTurn {contest.game.history.size}. {narration.account(turn, names)}")
+    account = narration.account(turn, contest.computer_cook)
+    Console.print("\nTurn {contest.game.history.size}. {account}")
     if announced is some(margin) and not contest.game.is_over() {
       Console.print(narration.announcement(margin))
     }
@@ -167,16 +167,16 @@ spec fn is_every_margin_printed() -> Bool {
 }
 
 // Asks until it gets a legal move. Returns none if the person quits, or the input ends.
-fn ask(game: Game, names: Names) -> Move? {
-  require not game.is_over()
+fn ask(contest: Contest) -> Move? {
+  require not contest.game.is_over()
   claim if succeeds and result is some(move) {
-    game.pot.allows(move) and last command.parse(_, game.pot) returned :play(move)
+    contest.game.pot.allows(move) and last command.parse(_, contest.game.pot) returned :play(move)
   }
 
   loop {
-    Console.print(narration.prompt(game, names))
+    Console.print(narration.prompt(contest.game, contest.computer_cook))
     line = try io.read_stdin_line(system.no_limit)
-    typed = command.parse(line.utf8_lossy(), game.pot) catch refusal {
+    typed = command.parse(line.utf8_lossy(), contest.game.pot) catch refusal {
       Console.print(refusal.message())
       continue
     }
@@ -184,45 +184,49 @@ fn ask(game: Game, names: Names) -> Move? {
     match typed {
       :play(move) => return move
       :quit => return none
-      :hint => Console.print(narration.hint(study.hint(game), names))
+      :hint => Console.print(narration.hint(study.hint(contest.game), contest.computer_cook))
       :help => {
         Console.print(narration.rules())
-        show(game, names)
+        show(contest)
       }
     }
   }
 }
 
 // Returns the move that it names as deciding the game.
-fn show_ending(game: Game, names: Names) -> Decider? {
-  require game.is_over()
+fn show_ending(contest: Contest) -> Decider? {
+  require contest.game.is_over()
 
-  show(game, names)
-  Console.print(narration.outcome(game, names))
-  decider = review.deciding_move(game)
-  Console.print("\n{narration.post_mortem(game, decider, names)}")
+  show(contest)
+  Console.print(narration.outcome(contest.game, contest.computer_cook))
+  decider = review.deciding_move(contest.game)
+  Console.print("\n{narration.post_mortem(contest.game, decider, contest.computer_cook)}")
   decider
 }
 
 // Asks which turn of a finished game to play again from. Returns none if the person quits, or the
 // input ends.
-fn ask_for_turn(game: Game, offered: Int, names: Names) -> Int? {
+fn ask_for_turn(contest: Contest, offered: Int) -> Int? {
   Console.print("")
   loop {
     Console.print(narration.offer(offered))
     line = try io.read_stdin_line(system.no_limit)
-    match command.parse_request(line.utf8_lossy(), offered, game.history.size) {
+    match command.parse_request(line.utf8_lossy(), offered, contest.game.history.size) {
       :again(number) => return number
       :quit => return none
-      :turns => Console.print(narration.list_of_turns(study.lessons(game), names))
-      :no_such_turn => Console.print(narration.turn_range(game))
+      :turns =>
+        Console.print(narration.list_of_turns(study.lessons(contest.game), contest.computer_cook))
+      :no_such_turn => Console.print(narration.turn_range(contest.game))
       :not_understood => {}
     }
   }
 }
 
-fn show(game: Game, names: Names) {
-  claim any Console.print(text) returned _ { text.starts_with("\n{picture.draw(game.pot)}\n") }
+fn show(contest: Contest) {
+  claim any Console.print(text) returned _ {
+    text.starts_with("\n{picture.draw(contest.game.pot)}\n")
+  }
 
-  Console.print("\n{picture.draw(game.pot)}\n{narration.scores(game, names)}")
+  scores = narration.scores(contest.game, contest.computer_cook)
+  Console.print("\n{picture.draw(contest.game.pot)}\n{scores}")
 }

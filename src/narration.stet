@@ -9,16 +9,17 @@ import ./review { Decider }
 import ./solver { best_margin }
 import ./study { Figure, Lesson }
 
-pub data Names { computer_cook: Cook? }
-
 // The name as it's written in the middle of a sentence.
-pub fn Names.of(self, cook: Cook) -> Text {
-  some(computer_cook) = @computer_cook else return if cook is :first { "Cook 1" } else { "Cook 2" }
+pub fn name_of(cook: Cook, computer_cook: Cook?) -> Text {
+  if computer_cook is none {
+    return if cook is :first { "Cook 1" } else { "Cook 2" }
+  }
+
   if cook == computer_cook { "the computer" } else { "you" }
 }
 
-pub fn Names.capitalized(self, cook: Cook) -> Text {
-  name = @of(cook)
+fn capitalized_name_of(cook: Cook, computer_cook: Cook?) -> Text {
+  name = name_of(cook, computer_cook)
   "{name[..1].upper_ascii()}{name[1..]}"
 }
 
@@ -45,14 +46,14 @@ pub fn rules() -> Text {
 }
 
 // What the computer knows about the deal.
-pub fn forecast(deal: Deal, names: Names) -> Text {
+pub fn forecast(deal: Deal, computer_cook: Cook?) -> Text {
   // A small pot's forecast is just what perfect play would come to.
   spec margin = best_margin(deal.pot)
   claim if is_small(deal.pot) {
     if margin > 0 {
-      result.ends_with(" {names.of(:first)} would win by {margin}.")
+      result.ends_with(" {name_of(:first, computer_cook)} would win by {margin}.")
     } else if margin < 0 {
-      result.ends_with(" {names.of(:second)} would win by {-margin}.")
+      result.ends_with(" {name_of(:second, computer_cook)} would win by {-margin}.")
     } else {
       result.ends_with(" a tie.")
     }
@@ -64,38 +65,51 @@ pub fn forecast(deal: Deal, names: Names) -> Text {
 
   if deal.margin == 0 { return "This pot is solved: perfect play ends in a tie." }
   favorite: Cook = if deal.margin > 0 { :first } else { :second }
-  "This pot is solved: with perfect play, {names.of(favorite)} would win by {deal.margin.abs()}."
+  name = name_of(favorite, computer_cook)
+  "This pot is solved: with perfect play, {name} would win by {deal.margin.abs()}."
 }
 
-pub fn scores(game: Game, names: Names) -> Text {
-  "Score: {Cook.all.map(cook => "{names.of(cook)} {game.score(cook)}").join(", ")}"
+pub fn scores(game: Game, computer_cook: Cook?) -> Text {
+  entries = Cook.all.map(cook => "{name_of(cook, computer_cook)} {game.score(cook)}")
+  "Score: {entries.join(", ")}"
 }
 
-pub fn prompt(game: Game, names: Names) -> Text {
-  if names.computer_cook is none { "{names.of(game.to_move)}, your move?" } else { "Your move?" }
+pub fn prompt(game: Game, computer_cook: Cook?) -> Text {
+  if computer_cook is none {
+    "{name_of(game.to_move, computer_cook)}, your move?"
+  } else {
+    "Your move?"
+  }
 }
 
-pub fn hint(figures: [Figure], names: Names) -> Text {
-  rows = figures.map(figure => "  {notation(figure.move).pad_end(7)}{who_wins(figure, names)}")
+pub fn hint(figures: [Figure], computer_cook: Cook?) -> Text {
+  rows =
+    figures.map(figure => "  {notation(figure.move).pad_end(7)}{who_wins(figure, computer_cook)}")
   "Who would win after each move, with perfect play:\n{rows.join("\n")}"
 }
 
-pub fn list_of_turns(lessons: [Lesson], names: Names) -> Text {
+pub fn list_of_turns(lessons: [Lesson], computer_cook: Cook?) -> Text {
   var lines: List<Text> = ["Who would win after each turn, with perfect play:"]
   for at, lesson in lessons {
-    deed = "{names.capitalized(lesson.played.cook)} {action(lesson.played.move)}"
-    lines.push("Turn {at + 1}. {deed}: {who_wins(lesson.played, names)}.")
+    played = lesson.played
+    deed = "{capitalized_name_of(played.cook, computer_cook)} {action(played.move)}"
+    lines.push("Turn {at + 1}. {deed}: {who_wins(played, computer_cook)}.")
     if lesson.better is some(better) {
-      lines.push("  Best was {notation(better.move)}: {who_wins(better, names)}.")
+      lines.push("  Best was {notation(better.move)}: {who_wins(better, computer_cook)}.")
     }
   }
 
   lines.join("\n")
 }
 
-fn who_wins(figure: Figure, names: Names) -> Text {
+fn who_wins(figure: Figure, computer_cook: Cook?) -> Text {
   winner = if figure.lead > 0 { figure.cook } else { figure.cook.other() }
-  words = if figure.lead == 0 { "a tie" } else { "{names.of(winner)} by {figure.lead.abs()}" }
+  words = if figure.lead == 0 {
+    "a tie"
+  } else {
+    "{name_of(winner, computer_cook)} by {figure.lead.abs()}"
+  }
+
   if figure.is_estimate { "{words} (estimate)" } else { words }
 }
 
@@ -104,10 +118,10 @@ pub fn action(move: Move) -> Text {
 }
 
 // What a turn did, with a line for each thing that happened.
-pub fn account(turn: Turn, names: Names) -> Text {
+pub fn account(turn: Turn, computer_cook: Cook?) -> Text {
   proved require turn.pot.allows(turn.move)
 
-  deed = "{names.capitalized(turn.cook)} {action(turn.move)}"
+  deed = "{capitalized_name_of(turn.cook, computer_cook)} {action(turn.move)}"
   :scoop(run) = turn.move else return "{deed}. The pot settles, and the submerged sink."
 
   before = turn.pot.dumplings
@@ -117,7 +131,8 @@ pub fn account(turn: Turn, names: Names) -> Text {
     now = after.dumplings[spot]
     named = "{was.filling.name} dumpling at {letter(spot)}"
     if was.is_floating() and now.state is :burst {
-      lines.push("  Pop! The {named} burst, and cost {names.of(turn.cook)} {points(worth(was))}.")
+      payer = name_of(turn.cook, computer_cook)
+      lines.push("  Pop! The {named} burst, and cost {payer} {points(worth(was))}.")
     } else if run.is_beside(spot) and was.state is :submerged(_) {
       lines.push("  The ladle stirred up the {named}.")
     }
@@ -139,23 +154,26 @@ pub fn announcement(margin: Int) -> Text {
   "The computer announces: \"I will finish at least {points(margin)} ahead.\""
 }
 
-pub fn outcome(game: Game, names: Names) -> Text {
+pub fn outcome(game: Game, computer_cook: Cook?) -> Text {
   if game.lead(:first) == 0 { return "It's a tie, at {game.score(:first)} each." }
   winner: Cook = if game.lead(:first) > 0 { :first } else { :second }
-  "{names.capitalized(winner)} won, {game.score(winner)} to {game.score(winner.other())}."
+  name = capitalized_name_of(winner, computer_cook)
+  "{name} won, {game.score(winner)} to {game.score(winner.other())}."
 }
 
 // Names the deciding move, and shows the pot as that cook found it.
-pub fn post_mortem(game: Game, decider: Decider?, names: Names) -> Text {
+pub fn post_mortem(game: Game, decider: Decider?, computer_cook: Cook?) -> Text {
   claim if decider is some(found) {
     result.starts_with(
-      "The move that decided it: turn {found.number}, when {names.of(found.turn.cook)} "
-        + "{action(found.turn.move)}.\n\n{picture.draw(found.turn.pot)}\n\n"
+      "The move that decided it: turn {found.number}, "
+        + "when {name_of(found.turn.cook, computer_cook)} {action(found.turn.move)}.\n\n"
+        + "{picture.draw(found.turn.pot)}\n\n"
     )
   }
 
   found = decider else return "No move decided it: the deal did."
   turn = found.turn
+  name = name_of(turn.cook, computer_cook)
   reason = match found.reason {
     :slip(margin, better, better_margin) => {
       "That led to {ending(margin)}, while {alternative(better)} led to {ending(better_margin)}."
@@ -169,7 +187,7 @@ pub fn post_mortem(game: Game, decider: Decider?, names: Names) -> Text {
   }
 
   """
-    The move that decided it: turn {found.number}, when {names.of(turn.cook)} {action(turn.move)}.
+    The move that decided it: turn {found.number}, when {name} {action(turn.move)}.
 
     {picture.draw(turn.pot)}
 

@@ -6,7 +6,7 @@ import ./solver { Solver }
 import ./verdict_parts { VerdictParts, parts_of }
 
 fn verdict_on(game: Game) -> Text {
-  post_mortem(game, review.deciding_move(game), Names { computer_cook: none })
+  post_mortem(game, review.deciding_move(game), computer_cook: none)
 }
 
 fn verdict_after(words: Str, opening: [Move]) -> VerdictParts {
@@ -15,7 +15,7 @@ fn verdict_after(words: Str, opening: [Move]) -> VerdictParts {
 
 test "a scoop's account has what it served, stirred up and burst" {
   turn = Turn { cook: :second, pot: sketch("5_4 1^2 2^2 1. 3^1 1_1"), lead: 0, move: scoop(1, 2) }
-  expect account(turn, Names { computer_cook: Cook.first }).lines() == [
+  expect account(turn, computer_cook: Cook.first).lines() == [
     "You scooped b-c for 3 points.",
     "  The ladle stirred up the soup dumpling at a.",
     "  Pop! The shrimp dumpling at e burst, and cost you 3 points.",
@@ -24,14 +24,14 @@ test "a scoop's account has what it served, stirred up and burst" {
 
 test "the last good dumpling is mentioned" {
   turn = Turn { cook: :first, pot: sketch("1^2 3*"), lead: 0, move: scoop(0, 0) }
-  expect account(turn, Names { computer_cook: Cook.first }).lines()
+  expect account(turn, computer_cook: Cook.first).lines()
     == ["The computer scooped a for 1 point.", "  That was the last good dumpling, worth 2 more."]
 }
 
 fn outcome_of_first_scoop(words: Str) -> Text {
   var game = Game.new(sketch(words))
   game.play(scoop(0, 0))
-  outcome(game, Names { computer_cook: none })
+  outcome(game, computer_cook: none)
 }
 
 test outcome_of_first_scoop {
@@ -59,7 +59,7 @@ test "the ending draws the pot as it stood on the deciding turn" (
 ) {
   Playthrough { game, stages } = play_through(laid_out(layout, cups), choices)
   decider = review.deciding_move(game) else return
-  parts = parts_of(post_mortem(game, decider, Names { computer_cook: none }))
+  parts = parts_of(post_mortem(game, decider, computer_cook: none))
   expect parts.heading.starts_with("The move that decided it: turn {decider.number},")
   expect parts.picture == picture.draw(stages[decider.number - 1].pot)
 }
@@ -77,8 +77,7 @@ test "an estimate is called one" {
 
 test "a game without a deciding move says so" {
   game = finished_game(sketch("5^2"))
-  expect post_mortem(game, none, Names { computer_cook: none })
-    == "No move decided it: the deal did."
+  expect post_mortem(game, none, computer_cook: none) == "No move decided it: the deal did."
 }
 
 test "a move that was solved is still an estimate if it only kept the result of a large pot" {
@@ -114,7 +113,7 @@ test "the ending's reason says only what the list of turns bears out" (
 ) {
   game = careless_then_perfect(layout, cups, choices)
   decider = review.deciding_move(game) else panic("a large pot always has a deciding move")
-  reason = parts_of(post_mortem(game, decider, Names { computer_cook: none })).explanation[0]
+  reason = parts_of(post_mortem(game, decider, computer_cook: none)).explanation[0]
   lessons = study.lessons(game)
   named = lessons[decider.number - 1]
   if reason.starts_with("That led to") {
