@@ -18,6 +18,7 @@ pub fn is_small(pot: Pot) -> Bool {
 pub spec fn rating(pot: Pot, move: Move) -> Int {
   require pot.allows(move)
 
+  // Every claim about looking ahead uses this, so it's held to the 8 turns that README.md promises.
   if is_small(pot) { margin_of(pot, move) } else { margin_ahead(pot, move, 8) }
 }
 
@@ -39,28 +40,19 @@ pub proof fn only_one_is_preferred(pot: Pot, one: Move, other: Move) {
 
 pub fn rate(edit solver: Solver, pot: Pot, move: Move) -> Choice {
   proved require pot.allows(move)
-  claim result.move == move
-  claim if is_small(pot) { result.margin == margin_of(pot, move) }
-  claim if not is_small(pot) { result.margin == margin_ahead(pot, move, 8) }
+  claim result.move == move, result.margin == rating(pot, move)
 
   if is_small(pot) { solver.rate(pot, move) } else { lookahead.rate(pot, move) }
 }
 
 pub fn best_move(edit solver: Solver, pot: Pot) -> Choice {
   require not pot.is_empty()
-  claim pot.allows(result.move)
-  claim if is_small(pot) {
-    result.margin == margin_of(pot, result.move) and result.margin == best_margin(pot)
-  }
-
-  // In a larger pot, no move does better over the eight turns that README.md promises.
-  claim if not is_small(pot) {
-    result.margin == margin_ahead(pot, result.move, 8)
-      and every move in pot.moves() { margin_ahead(pot, move, 8) <= result.margin }
-  }
 
   // The choice depends on the pot alone, and not on what the solver has been through.
-  claim is_preferred(pot, result.move)
+  claim is_preferred(pot, result.move), result.margin == rating(pot, result.move)
+
+  // That only compares the moves. This adds that a small pot's margin is that of perfect play.
+  claim if is_small(pot) { result.margin == best_margin(pot) }
 
   prove every move in pot.moves() { margin_of(pot, move) <= best_margin(pot) } by {
     no_move_beats_the_best(pot, move)

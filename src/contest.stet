@@ -2,7 +2,6 @@
 import ./computer { is_preferred, is_small, only_one_is_preferred }
 import ./game { Cook, Game, Turn }
 import ./gentle { best_against_gentle, gentle_margin, greediest, no_reply_beats_the_best }
-import ./lookahead { margin_ahead }
 import ./pot { Move, Pot }
 import ./solver { Choice, Solver, best_margin, no_move_beats_the_best }
 
@@ -132,26 +131,23 @@ pub fn Contest.play_computer(edit self) -> Int? {
   claim @guarantee == if result is none { old @guarantee } else { result }
   claim if result is some(margin) { margin > (old @guarantee else 0) }
 
-  // In a small pot, the computer keeps all that its strength is sure of, and announces any such
-  // win.
+  // It makes one move, which is the one that its strength prefers.
+  spec pot = old @game.pot
+  claim any played in pot.moves() {
+    @strength.prefers(pot, played) and @game.pot == pot.after(played)
+  }
+
+  // That says nothing of the scores. In a small pot, the computer also keeps all the lead that its
+  // strength is sure of, and announces any such win.
   spec cook = old @game.to_move
-  claim if is_small(old @game.pot) {
+  claim if is_small(pot) {
     final_lead(@game, cook, @strength) == final_lead(old @game, cook, @strength)
       and final_lead(@game, cook, @strength) <= max(@guarantee else 0, 0)
   }
 
-  // In a larger one, full strength plays a move that no other beats over the next eight turns.
-  spec pot = old @game.pot
-  claim if @strength is :full and not is_small(pot) {
-    any played in pot.moves() {
-      @game.pot == pot.after(played)
-        and every move in pot.moves() { margin_ahead(pot, move, 8) <= margin_ahead(pot, played, 8) }
-    }
-  }
-
-  // In a pot of any size, gentle play takes the most that it can score right now.
+  // And in a pot of any size, gentle play adds as much to its score as any move could.
   claim if @strength is :gentle {
-    @game.pot == pot.after(greediest(pot)) and every move in pot.moves() {
+    every move in pot.moves() {
       (old @game).score(cook) + pot.gain(move) <= @game.score(cook)
     }
   }

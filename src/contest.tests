@@ -1,6 +1,7 @@
 import ./games { play_out }
 import ./pot { Cups }
 import ./sketch { Layout, laid_out, padded, scoop, sketch }
+import ./lookahead
 
 test "the computer announces a win once, and again when it can win by more" {
   var start = Contest.new(sketch("5^1 1. 3^3 1. 1^9 1. 1^9 1. 1^9"), Cook.first)

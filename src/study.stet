@@ -10,7 +10,8 @@ pub data Figure { cook: Cook, move: Move, lead: Int, is_estimate: Bool }
 // The move that a turn was spent on, and the hint's first move if that beats it.
 pub data Lesson { played: Figure, better: Figure? }
 
-// Whether the figure is right for a cook who has this pot and this lead.
+// Whether the figure is right for a cook who has this pot and this lead. The 12 is written out, to
+// hold the code to the number that README.md promises.
 spec fn Figure.is_true_of(self, cook: Cook, pot: Pot, lead: Int) -> Bool {
   @cook == cook
     and pot.allows(@move)
@@ -100,7 +101,7 @@ spec fn follows_hints(game: Game, cook: Cook, from: Int) -> Bool {
 }
 
 // With 12 or fewer left, a cook who keeps playing the hint's first move finishes at least as well
-// as its figure said, whatever the other cook does.
+// as its figure said, whatever the other cook does. Here too, the 12 is README.md's.
 pub proof fn a_hint_keeps_its_word(game: Game, from: Int, hinted: [Figure]) {
   require game.is_over(), 0 <= from < game.history.size
 
