@@ -3,7 +3,7 @@ import ./computer { is_preferred, is_small, only_one_is_preferred }
 import ./game { Cook, Game, Turn }
 import ./gentle { best_against_gentle, gentle_margin, greediest, no_reply_beats_the_best }
 import ./pot { Move, Pot }
-import ./solver { Choice, Solver, best_margin, no_move_beats_the_best }
+import ./solver { Solver, best_margin, no_move_beats_the_best }
 
 // How hard the computer tries.
 pub type Strength = full | gentle

@@ -46,6 +46,9 @@ pub fn rate(pot: Pot, move: Move, turns: Int = turns_ahead) -> Choice {
   Choice { move, margin: pot.gain(move) - reply }
 }
 
+// A move to try, and what it scores right away.
+data Candidate { move: Move, gain: Int }
+
 // This is alpha-beta search. It returns the best margin over the next `turns` turns, or the nearer
 // of `floor` and `ceiling` if that isn't between them.
 fn search(pot: Pot, turns: Int, floor: Int, ceiling: Int) -> Int {
@@ -55,8 +58,8 @@ fn search(pot: Pot, turns: Int, floor: Int, ceiling: Int) -> Int {
   if turns <= 0 or pot.is_empty() { return 0.clamp(floor, ceiling) }
 
   // Trying the greediest moves first lets the search skip more of the others.
-  var options = pot.moves().map(move => Choice { move, margin: pot.gain(move) })
-  options.sort_by(option => -option.margin)
+  var options = pot.moves().map(move => Candidate { move, gain: pot.gain(move) })
+  options.sort_by(option => -option.gain)
 
   var best = floor
   for at, option in options {
@@ -64,7 +67,7 @@ fn search(pot: Pot, turns: Int, floor: Int, ceiling: Int) -> Int {
     invariant best == floor or best <= best_ahead(pot, turns)
     invariant every done in options[..at] { margin_ahead(pot, done.move, turns) <= best }
 
-    gain = option.margin
+    gain = option.gain
     best = gain - search(pot.after(option.move), turns - 1, gain - ceiling, gain - best)
     if best == ceiling { break }
   }

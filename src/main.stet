@@ -47,12 +47,12 @@ fn main() -> u8 {
     last cli.read<Options> returned asked and (contest.strength is :gentle) == asked.gentle
   }
 
-  // The ending that's printed is about the move that was found in that game.
-  claim before narration.post_mortem(game, decider, _) {
+  // The verdict that's printed is about the move that was found in that game.
+  claim before narration.verdict(game, decider, _) {
     last review.deciding_move(reviewed) returned found and reviewed == game and found == decider
   }
 
-  claim after narration.post_mortem(_, _, _) returned text { Console.print("\n{text}") called }
+  claim after narration.verdict(_, _, _) returned text { Console.print("\n{text}") called }
 
   options = cli.read<Options>("dumpling") catch e { return cli.report(e) }
   seed = options.seed else Random.below(100_000)
@@ -193,14 +193,15 @@ fn ask(contest: Contest) -> Move? {
   }
 }
 
-// Returns the move that it names as deciding the game.
+// Prints the ending, which is the last pot, the outcome and the verdict. Returns the move that the
+// verdict names as deciding the game.
 fn show_ending(contest: Contest) -> Decider? {
   require contest.game.is_over()
 
   show(contest)
   Console.print(narration.outcome(contest.game, contest.computer_cook))
   decider = review.deciding_move(contest.game)
-  Console.print("\n{narration.post_mortem(contest.game, decider, contest.computer_cook)}")
+  Console.print("\n{narration.verdict(contest.game, decider, contest.computer_cook)}")
   decider
 }
 

@@ -4,7 +4,7 @@ import ./computer { is_small, max_small_pot }
 import ./deal { Deal }
 import ./game { Cook, Game, Turn }
 import ./picture { letter }
-import ./pot { Dumpling, Filling, Move, ladle_size, last_dumpling_bonus }
+import ./pot { Filling, Move, ladle_size, last_dumpling_bonus }
 import ./review { Decider }
 import ./solver { best_margin }
 import ./study { Figure, Lesson }
@@ -126,13 +126,14 @@ pub fn account(turn: Turn, computer_cook: Cook?) -> Text {
 
   before = turn.pot.dumplings
   after = turn.pot.after(turn.move)
-  var lines: List<Text> = ["{deed} for {points(before[run.first..=run.last].sum(d => worth(d)))}."]
+  scooped = before[run.first..=run.last].sum(dumpling => dumpling.filling.points)
+  var lines: List<Text> = ["{deed} for {points(scooped)}."]
   for spot, was in before {
     now = after.dumplings[spot]
     named = "{was.filling.name} dumpling at {letter(spot)}"
     if was.is_floating() and now.state is :burst {
       payer = name_of(turn.cook, computer_cook)
-      lines.push("  Pop! The {named} burst, and cost {payer} {points(worth(was))}.")
+      lines.push("  Pop! The {named} burst, and cost {payer} {points(was.filling.points)}.")
     } else if run.is_beside(spot) and was.state is :submerged(_) {
       lines.push("  The ladle stirred up the {named}.")
     }
@@ -145,7 +146,6 @@ pub fn account(turn: Turn, computer_cook: Cook?) -> Text {
   lines.join("\n")
 }
 
-fn worth(dumpling: Dumpling) -> Int { dumpling.filling.points }
 fn points(count: Int) -> Text { count.with_noun("point", "points") }
 
 pub fn announcement(margin: Int) -> Text {
@@ -161,8 +161,8 @@ pub fn outcome(game: Game, computer_cook: Cook?) -> Text {
   "{name} won, {game.score(winner)} to {game.score(winner.other())}."
 }
 
-// Names the deciding move, and shows the pot as that cook found it.
-pub fn post_mortem(game: Game, decider: Decider?, computer_cook: Cook?) -> Text {
+// The part of the ending that names the deciding move, and shows the pot as that cook found it.
+pub fn verdict(game: Game, decider: Decider?, computer_cook: Cook?) -> Text {
   claim if decider is some(found) {
     result.starts_with(
       "The move that decided it: turn {found.number}, "
@@ -176,7 +176,8 @@ pub fn post_mortem(game: Game, decider: Decider?, computer_cook: Cook?) -> Text 
   name = name_of(turn.cook, computer_cook)
   reason = match found.reason {
     :slip(margin, better, better_margin) => {
-      "That led to {ending(margin)}, while {alternative(better)} led to {ending(better_margin)}."
+      "That led to {margin_in_words(margin)}, "
+        + "while {alternative(better)} led to {margin_in_words(better_margin)}."
     }
     :narrow_path(good_moves, all_moves) => {
       kept = if game.lead(turn.cook) > 0 { "kept the win" } else { "held the tie" }
@@ -207,7 +208,7 @@ fn basis(game: Game, decider: Decider) -> Text {
   "{solved}\nThat this move decided it is an estimate: the pot began too large to solve."
 }
 
-fn ending(margin: Int) -> Text {
+fn margin_in_words(margin: Int) -> Text {
   if margin == 0 { return "a tie" }
   if margin > 0 { "a win by {margin}" } else { "a loss by {-margin}" }
 }

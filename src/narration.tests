@@ -6,7 +6,7 @@ import ./solver { Solver }
 import ./verdict_parts { VerdictParts, parts_of }
 
 fn verdict_on(game: Game) -> Text {
-  post_mortem(game, review.deciding_move(game), computer_cook: none)
+  verdict(game, review.deciding_move(game), computer_cook: none)
 }
 
 fn verdict_after(words: Str, opening: [Move]) -> VerdictParts {
@@ -59,7 +59,7 @@ test "the ending draws the pot as it stood on the deciding turn" (
 ) {
   Playthrough { game, stages } = play_through(laid_out(layout, cups), choices)
   decider = review.deciding_move(game) else return
-  parts = parts_of(post_mortem(game, decider, computer_cook: none))
+  parts = parts_of(verdict(game, decider, computer_cook: none))
   expect parts.heading.starts_with("The move that decided it: turn {decider.number},")
   expect parts.picture == picture.draw(stages[decider.number - 1].pot)
 }
@@ -77,7 +77,7 @@ test "an estimate is called one" {
 
 test "a game without a deciding move says so" {
   game = finished_game(sketch("5^2"))
-  expect post_mortem(game, none, computer_cook: none) == "No move decided it: the deal did."
+  expect verdict(game, none, computer_cook: none) == "No move decided it: the deal did."
 }
 
 test "a move that was solved is still an estimate if it only kept the result of a large pot" {
@@ -113,14 +113,14 @@ test "the ending's reason says only what the list of turns bears out" (
 ) {
   game = careless_then_perfect(layout, cups, choices)
   decider = review.deciding_move(game) else panic("a large pot always has a deciding move")
-  reason = parts_of(post_mortem(game, decider, computer_cook: none)).explanation[0]
+  reason = parts_of(verdict(game, decider, computer_cook: none)).explanation[0]
   lessons = study.lessons(game)
   named = lessons[decider.number - 1]
   if reason.starts_with("That led to") {
     better = named.better else panic("the list has no better move")
     expect reason
-      == "That led to {ending(named.played.lead)}, "
-        + "while {alternative(better.move)} led to {ending(better.lead)}."
+      == "That led to {margin_in_words(named.played.lead)}, "
+        + "while {alternative(better.move)} led to {margin_in_words(better.lead)}."
   } else if reason.starts_with("Of ") {
     expect named.played.lead >= 0
     expect reason.ends_with(if named.played.lead > 0 { "kept the win." } else { "held the tie." })

@@ -256,7 +256,9 @@ pub proof fn water_delays_the_pot(pot: Pot, spot: Int) {
   }
 }
 
-fn Dumpling.worth(self) -> Int {
+// What it has added to the score of the cook who scooped it, or taken from the one who let it
+// burst.
+fn Dumpling.net_score(self) -> Int {
   match @state {
     :served => @filling.points
     :burst => -@filling.points
@@ -268,7 +270,8 @@ fn Dumpling.worth(self) -> Int {
 pub fn Pot.tally(self) -> Int {
   claim -130 <= result <= 132
 
-  @dumplings.sum(dumpling => dumpling.worth()) + if @is_empty() { last_dumpling_bonus } else { 0 }
+  @dumplings.sum(dumpling => dumpling.net_score())
+    + if @is_empty() { last_dumpling_bonus } else { 0 }
 }
 
 // The most that the cooks can still score or pay between them.
@@ -294,7 +297,7 @@ pub fn Pot.gain(self, move: Move) -> Int {
   spec next = @after(move).dumplings
   prove if move is :scoop(run) {
     every spot in 0..@dumplings.size {
-      next[spot].worth() - @dumplings[spot].worth() == due(@dumplings[spot], run.has(spot))
+      next[spot].net_score() - @dumplings[spot].net_score() == due(@dumplings[spot], run.has(spot))
     }
   }
 
