@@ -25,22 +25,23 @@
     hint shows a win or a tie. An estimate counts. If there's no such turn, it's turn 1.
 
 ## Other rules
-- A pot holds 1 to 26 dumplings, one for each letter. Pots of one size have the same mix of fillings.
+- Pots of one size have the same mix of fillings.
 - A dumpling keeps its spot, so one that's served or burst leaves a gap that no scoop can cross.
 - The deal is the first of up to 60 shuffles in which the computer's opponent can win by 1 or 2, or
   the first of two people by 0 or 1, and otherwise the nearest. In a large pot that's an estimate.
   In a pot of three or fewer, whoever starts can take everything.
-- The same seed and options give the same pot, and the same moves then give the same game.
+- The same seed, options and moves give the same game.
 - The computer announces only a win, and again only when the margin grows. It says nothing on the
   move that ends the game, or on one that it makes with more than 12 left.
 - The gentle computer's margin is the least that it can finish with by playing gently to the end. So
-  a hint or the list of turns may show it further ahead than it has announced. It looks ahead to find
-  that margin, but never to choose a move.
+  a hint or the list of turns may show it further ahead than it has announced. It looks ahead to
+  find that margin, but never to choose a move.
 - If looking ahead finds no slip, and no choice mattered with 12 or fewer left, the deciding move is
-  the hardest choice that it finds in the large pot. If there's none, it's the last move in the large
-  pot, and the game is said to have been decided there or earlier.
+  the last of the hardest choices that it finds in the large pot. If there's none, it's the last
+  move in the large pot, and the game is said to have been decided there or earlier.
 - Of equally good moves, the scoop that starts furthest left comes first, then the shortest, and
-  water last. That's so for the computer's own move, the better move that's shown, and a hint's order.
+  water last. That's so for the computer's own move, the better move that's shown, and a hint's
+  order.
 - An ending says that it's an estimate at most once, whoever is playing. For a move made with more
   than 12 left, that replaces the line about perfect play. For a later move that kept the win or
   held the tie, it's a line of its own after that one. The rest is worded as if it were solved.

@@ -6,6 +6,17 @@ import ./transcript { goodbye, lines_starting, offer_of, output, story }
 
 with scenarios
 
+const readme: Str = embed "../../README.md"
+
+test "README.md's example game runs as shown" {
+  with_tool(() => {
+    text = output("--dumplings 4 --seed 1", "a\nquit\n")
+    game = text[(text.find_bytes("This pot is") else panic("no forecast"))..]
+    on_screen = game.replace("Your move?\n", "Your move?\na\n") + "quit\n"
+    expect readme.contains("```\n{on_screen}```\n")
+  })
+}
+
 test "a game against the computer" {
   with_tool(() => {
     text = output("-n 5 -s 1", "a\nb\n")
