@@ -15,8 +15,8 @@
    turn stay as they were.
 7. The picture shows the pot as it is.
 8. The move that's named afterward really did decide the game, so no other turn was the last to give
-   away a win or a tie. The only exception is a move that's said to be an estimate, and a game that
-   began with 12 or fewer dumplings never speaks of one.
+   away a win or a tie. The only exception is a move that's said to be an estimate. A game that
+   began with 12 or fewer dumplings never speaks of an estimate.
 9. A game played again is just the game I'd get by typing all its moves from the start: pots,
    scores, the computer's moves and guarantees, and the ending.
 10. With 12 or fewer left, if I keep playing the hint's first move, I finish at least as well as its
